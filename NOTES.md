@@ -1,0 +1,25 @@
+# Notes
+
+## Open questions about the spec
+- **Can a phantom's victim be one of the carriers that make it?** The spec says "another carrier",
+  so here it can't. That only matters when the margin is at least the spacing.
+- **Does a phantom below zero count?** With carriers more than an octave apart, 2 × 170 − 520 MHz
+  is −180 MHz, which a real transmitter radiates at 180 MHz. It's the same mix as the sum product
+  2 × 170 + 180 MHz, and the spec lists no sum products. So the spec's two formulas are taken as
+  written, and a phantom below zero isn't folded back. A site that mixes VHF and UHF may want both.
+- **What happens to active claims when a coordinator tightens the rules or withdraws a band?** The
+  spec doesn't say. The change is refused until the claims that it would break are released, so
+  that no microphone loses its frequency unnoticed.
+- **Are there carriers that nobody claimed,** such as a TV station? The spec's database has none,
+  so "in use on site" means the active claims of every stage.
+
+## Rules that must always hold
+1. No two frequencies in use are closer than the spacing, whichever stages they're on.
+2. No phantom signal lands within the margin of a frequency in use, be it the newcomer's or one that
+   was there first.
+3. Every frequency in use is inside a band that's approved for its stage.
+4. Of claims that conflict, at most one succeeds, even if they arrive at the same moment.
+5. A claim that breaks none of those rules is granted.
+6. A coordinator who asks what blocks a frequency is told of every claim in the way, and no others.
+7. Only a stage's own engineers claim for it, no other engineer releases its claims, and only
+   coordinators change the bands and the rules.
