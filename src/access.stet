@@ -5,7 +5,7 @@ import json { Json }
 import keys
 import sql { Row }
 import server/auth
-import server/http { SignedIn }
+import server/http { SignedIn, Staff }
 import server/row_ids { Id }
 import server/tables
 
@@ -15,6 +15,9 @@ import server/tables
 pub type Role = engineer | coordinator
 pub Role is Json
 pub Role is Row
+
+// A handler that takes one of these answers an engineer with 403.
+pub type Coordinator = Staff<Text>
 
 // The first migration adds this account, which is a coordinator's.
 const admin_id: Str = "1"
@@ -58,3 +61,5 @@ pub fn account_id(user: SignedIn<Text>) -> Int {
 pub fn own_account(user: SignedIn<Text>) -> sql.Rows<Accounts> {
   Accounts.rows().where("id = {account_id(user)}").read_only()
 }
+
+pub fn all_accounts(_: Coordinator) -> sql.Writable<Accounts, sql.Everyone> { Accounts.rows() }

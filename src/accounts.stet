@@ -1,17 +1,52 @@
-// The accounts of engineers and coordinators.
+// Coordinators add the accounts of engineers and other coordinators, and hand out their tokens.
 import json { Json }
 import sql { Row }
-import server/db
-import server/http { SignedIn }
+import server/auth
+import server/db { Page, Tx }
+import server/http { Created, SignedIn }
 import server/row
 import server/row_ids { Id }
 import server/verbs { Verbs }
-import ./access { Accounts, Role }
+import ./access { Accounts, Coordinator, Role }
+import ./inputs { Name, Paging }
 
-pub fn add_routes(edit router: http.Router<Text>) { router.read("GET /me", show_own_account) }
+pub fn add_routes(edit router: http.Router<Text>) {
+  router.read("GET /me", show_own_account)
+  router.read("GET /accounts", list_accounts)
+  router.change("POST /accounts", add_account)
+
+  // A token is never stored, so a retry can't be sent the same one. It gets a new one.
+  router.change("POST /accounts/:id/token", replace_token, key: :ignored)
+  router.change("DELETE /accounts/:id/token", revoke_token)
+}
 
 data Account is Json, Row { id: Id<Accounts>, name: Text, role: Role }
 
 fn show_own_account(user: SignedIn<Text>) -> Account {
   row.required(db.one<Account>("select id, name, role from {access.own_account(user)}"))
+}
+
+fn list_accounts(coordinator: Coordinator, paging: Paging) -> Page<Account> {
+  db.page<Account>(access.all_accounts(coordinator), "id", paging.page())
+}
+
+data NewAccount is Json { name: Name, role: Role }
+
+fn add_account(coordinator: Coordinator, edit tx: Tx, new: NewAccount) -> Created<Account> {
+  Created(row.required(tx.execute_one<Account>("""
+    insert into {access.all_accounts(coordinator)} (name, role) values ({new.name}, {new.role})
+    returning id, name, role
+    """)))
+}
+
+// The account's last token stops working.
+fn replace_token(coordinator: Coordinator, edit tx: Tx, id: Int) -> http.Response {
+  token = auth.new_token()
+  accounts = access.all_accounts(coordinator)
+  tx.must_change("update {accounts} set token_hash = {token.hash} where id = {id}")
+  http.json_with_token(201, "token", token)
+}
+
+fn revoke_token(coordinator: Coordinator, edit tx: Tx, id: Int) {
+  tx.must_change("update {access.all_accounts(coordinator)} set token_hash = null where id = {id}")
 }

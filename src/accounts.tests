@@ -1,5 +1,5 @@
 import server/scenarios { anonymous }
-import ./helpers { admin, with_server, with_token }
+import ./helpers { add_person, admin, with_server, with_token }
 
 with scenarios
 
@@ -8,5 +8,43 @@ test "the admin's token signs in a coordinator, and an unknown one signs in nobo
     expect admin().get("/me").body == `{"id":1,"name":"admin","role":"coordinator"}`
     expect anonymous().get("/me").status() == 401
     expect with_token("stranger", "a token that was never issued").get("/me").status() == 401
+  })
+}
+
+test "a coordinator adds accounts, and an engineer can't" {
+  with_server(() => {
+    (ann, cy) = (add_person("ann").client, add_person("cy", "coordinator").client)
+    expect ann.get("/me").body == `{"id":2,"name":"ann","role":"engineer"}`
+    expect ann.post("/accounts", `{"name":"bo","role":"coordinator"}`).status() == 403
+    expect ann.get("/accounts").status() == 403
+    expect cy.post("/accounts", `{"name":"bo","role":"engineer"}`).status() == 201
+    expect cy.get("/accounts").json_at("items.3") == `{"id":4,"name":"bo","role":"engineer"}`
+  })
+}
+
+test "an account needs a name and a known role" {
+  with_server(() => {
+    for name in ["", " ", "a".repeat(101), `a\u0000b`] {
+      expect admin().post("/accounts", "\{\"name\":\"{name}\",\"role\":\"engineer\"}").status()
+        == 400
+    }
+
+    expect admin().post("/accounts", `{"name":"bo","role":"roadie"}`).status() == 400
+    expect admin().post("/accounts", `{"name":"bo"}`).status() == 400
+  })
+}
+
+test "a token stops working when a coordinator replaces or revokes it" {
+  with_server(() => {
+    ann = add_person("ann")
+    path = "/accounts/{ann.id}/token"
+    expect ann.client.post(path, "").status() == 403 and ann.client.delete(path).status() == 403
+
+    renewed = with_token("ann", admin().post(path, "").text_at("token"))
+    expect ann.client.get("/me").status() == 401 and renewed.get("/me").status() == 200
+
+    expect admin().delete(path).status() == 204
+    expect renewed.get("/me").status() == 401
+    expect admin().post("/accounts/99/token", "").status() == 404
   })
 }
