@@ -5,7 +5,7 @@ import json { Json }
 import keys
 import sql { Row }
 import server/auth
-import server/http { SignedIn, Staff }
+import server/http { MaybeStaff, SignedIn, Staff }
 import server/row_ids { Id }
 import server/tables
 
@@ -63,3 +63,40 @@ pub fn own_account(user: SignedIn<Text>) -> sql.Rows<Accounts> {
 }
 
 pub fn all_accounts(_: Coordinator) -> sql.Writable<Accounts, sql.Everyone> { Accounts.rows() }
+
+// ## Stages
+
+pub type Stages {}
+Stages is tables.Shared { name = "stage" }
+
+pub Stages is row_ids.Table {
+  Key = Int
+  fn column() -> row_ids.Column { Stages.whole().ids_in("id") }
+}
+
+// Each row says that an engineer works a stage.
+pub type Assignments {}
+Assignments is tables.Shared { name = "assignment" }
+
+fn assignments_of(user: SignedIn<Text>) -> sql.Rows<Assignments> {
+  Assignments.rows().where("engineer_id = {account_id(user)}").read_only()
+}
+
+pub fn all_stages(_: Coordinator) -> sql.Writable<Stages, sql.Everyone> { Stages.rows() }
+
+// A coordinator sees every stage, and an engineer those that they work.
+pub fn visible_stages(user: MaybeStaff<Text>) -> sql.Rows<Stages> {
+  if user.staff is not none { return Stages.rows().read_only() }
+  Stages.rows()
+    .where("id in (select assignment.stage_id from {assignments_of(user.caller)})")
+    .read_only()
+}
+
+pub fn all_assignments(_: Coordinator) -> sql.Writable<Assignments, sql.Everyone> {
+  Assignments.rows()
+}
+
+pub fn engineers_of(_: Coordinator, stage_id: Int) -> sql.Rows<Accounts> {
+  crew = Assignments.rows().where("stage_id = {stage_id}")
+  Accounts.rows().where("id in (select assignment.engineer_id from {crew})").read_only()
+}

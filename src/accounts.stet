@@ -20,7 +20,7 @@ pub fn add_routes(edit router: http.Router<Text>) {
   router.change("DELETE /accounts/:id/token", revoke_token)
 }
 
-data Account is Json, Row { id: Id<Accounts>, name: Text, role: Role }
+pub data Account is Json, Row { id: Id<Accounts>, name: Text, role: Role }
 
 fn show_own_account(user: SignedIn<Text>) -> Account {
   row.required(db.one<Account>("select id, name, role from {access.own_account(user)}"))

@@ -21,5 +21,16 @@ pub Migrations is db.Schema {
         insert into account (name, role) values ('admin', 'coordinator')
         """,
     ),
+    db.step(
+      "create_stage",
+      """
+        create table stage (id bigserial primary key, name text not null unique);
+        create table assignment (
+          stage_id bigint not null references stage,
+          engineer_id bigint not null references account,
+          primary key (engineer_id, stage_id));
+        create index assignment_by_stage on assignment (stage_id)
+        """,
+    ),
   ]
 }

@@ -31,3 +31,13 @@ pub fn add_person(name: Str, role: Str = "engineer") -> Person {
   id = admin().post("/accounts", body).int_at("id")
   Person { id, client: with_token(name, admin().post("/accounts/{id}/token", "").text_at("token")) }
 }
+
+pub fn add_stage(name: Str) -> Int {
+  admin().post("/stages", json.object().put("name", name).finish()).int_at("id")
+}
+
+pub fn add_engineer(name: Str, stage_id: Int) -> Person {
+  engineer = add_person(name)
+  expect admin().put("/stages/{stage_id}/engineers/{engineer.id}", "").status() == 204
+  engineer
+}
