@@ -100,3 +100,14 @@ pub fn engineers_of(_: Coordinator, stage_id: Int) -> sql.Rows<Accounts> {
   crew = Assignments.rows().where("stage_id = {stage_id}")
   Accounts.rows().where("id in (select assignment.engineer_id from {crew})").read_only()
 }
+
+// ## Bands
+
+pub type Bands {}
+Bands is tables.Shared { name = "band" }
+
+pub fn all_bands(_: Coordinator) -> sql.Writable<Bands, sql.Everyone> { Bands.rows() }
+
+pub fn visible_bands(user: MaybeStaff<Text>) -> sql.Rows<Bands> {
+  Bands.rows().where("stage_id in (select stage.id from {visible_stages(user)})").read_only()
+}

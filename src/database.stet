@@ -32,5 +32,17 @@ pub Migrations is db.Schema {
         create index assignment_by_stage on assignment (stage_id)
         """,
     ),
+    db.step(
+      "create_band",
+      """
+        create table band (
+          id bigserial primary key,
+          stage_id bigint not null references stage,
+          low_khz bigint not null,
+          high_khz bigint not null,
+          check (1 <= low_khz and low_khz <= high_khz and high_khz <= 100000000),
+          unique (stage_id, low_khz, high_khz))
+        """,
+    ),
   ]
 }

@@ -2,7 +2,7 @@
 // simulated network and clock.
 import json
 import server/db { Schema }
-import server/scenarios { TestClient, as_user }
+import server/scenarios { Reply, TestClient, as_user }
 import server/test_db
 import ./database
 import ./main as server
@@ -40,4 +40,9 @@ pub fn add_engineer(name: Str, stage_id: Int) -> Person {
   engineer = add_person(name)
   expect admin().put("/stages/{stage_id}/engineers/{engineer.id}", "").status() == 204
   engineer
+}
+
+pub fn add_band(stage_id: Int, low_khz: Int, high_khz: Int) -> Reply {
+  body = json.object().put("low_khz", low_khz).put("high_khz", high_khz).finish()
+  admin().post("/stages/{stage_id}/bands", body)
 }

@@ -11,12 +11,14 @@ import server/db { Db }
 import server/http
 import ./access { Role }
 import ./accounts
+import ./bands
 import ./database
 import ./stages
 
 fn add_routes(edit router: http.Router<Text>) {
   accounts.add_routes(edit router)
   stages.add_routes(edit router)
+  bands.add_routes(edit router)
   router.health("/healthz", () => true)
 }
 

@@ -1,0 +1,54 @@
+// The bands that a coordinator has approved for each stage.
+import error
+import json { Json }
+import sql { Row }
+import server/db { Page, Tx }
+import server/http { Created, MaybeStaff }
+import server/verbs { Verbs }
+import ./access { Coordinator }
+import ./inputs { Paging }
+import ./spectrum { Khz }
+import ./stages
+
+pub fn add_routes(edit router: http.Router<Text>) {
+  router.query("GET /stages/:stage_id/bands", list_bands)
+  router.change("POST /stages/:stage_id/bands", approve)
+  router.change("DELETE /stages/:stage_id/bands/:id", withdraw)
+}
+
+data ApprovedBand is Json, Row { id: Int, stage_id: Int, low_khz: Khz, high_khz: Khz }
+
+fn list_bands(
+  user: MaybeStaff<Text>,
+  edit tx: Tx,
+  stage_id: Int,
+  paging: Paging,
+) -> Page<ApprovedBand> {
+  stages.check_exists(edit tx, access.visible_stages(user), stage_id)
+  bands = access.visible_bands(user).where("stage_id = {stage_id}")
+  tx.page<ApprovedBand>(bands, "low_khz, id", paging.page())
+}
+
+data NewBand is Json { low_khz: Khz, high_khz: Khz }
+
+fn approve(
+  coordinator: Coordinator,
+  edit tx: Tx,
+  stage_id: Int,
+  new: NewBand,
+) -> Created<ApprovedBand> {
+  error.check(new.low_khz <= new.high_khz, "low_khz can't be above high_khz")
+  stages.check_exists(edit tx, access.all_stages(coordinator), stage_id)
+  band = tx.execute_one<ApprovedBand>("""
+    insert into {access.all_bands(coordinator)} (stage_id, low_khz, high_khz)
+    values ({stage_id}, {new.low_khz}, {new.high_khz})
+    on conflict (stage_id, low_khz, high_khz) do nothing returning *
+    """)
+    else fail error.conflict("the stage already has that band", code: "already_approved")
+  Created(band)
+}
+
+fn withdraw(coordinator: Coordinator, edit tx: Tx, stage_id: Int, id: Int) {
+  bands = access.all_bands(coordinator)
+  tx.must_change("delete from {bands} where id = {id} and stage_id = {stage_id}")
+}
