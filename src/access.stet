@@ -111,3 +111,12 @@ pub fn all_bands(_: Coordinator) -> sql.Writable<Bands, sql.Everyone> { Bands.ro
 pub fn visible_bands(user: MaybeStaff<Text>) -> sql.Rows<Bands> {
   Bands.rows().where("stage_id in (select stage.id from {visible_stages(user)})").read_only()
 }
+
+// ## Limits
+
+pub type SiteLimits {}
+SiteLimits is tables.Shared { name = "limits" }
+
+pub fn limits() -> sql.Rows<SiteLimits> { SiteLimits.rows().read_only() }
+
+pub fn limits_to_set(_: Coordinator) -> sql.Writable<SiteLimits, sql.Everyone> { SiteLimits.rows() }

@@ -44,5 +44,15 @@ pub Migrations is db.Schema {
           unique (stage_id, low_khz, high_khz))
         """,
     ),
+    db.step(
+      "create_limits",
+      """
+        create table limits (
+          is_only_row boolean primary key default true check (is_only_row),
+          spacing_khz bigint not null check (spacing_khz between 1 and 100000000),
+          margin_khz bigint not null check (margin_khz between 0 and 100000000));
+        insert into limits (spacing_khz, margin_khz) values (300, 100)
+        """,
+    ),
   ]
 }

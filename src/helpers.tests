@@ -46,3 +46,8 @@ pub fn add_band(stage_id: Int, low_khz: Int, high_khz: Int) -> Reply {
   body = json.object().put("low_khz", low_khz).put("high_khz", high_khz).finish()
   admin().post("/stages/{stage_id}/bands", body)
 }
+
+pub fn put_limits(spacing_khz: Int, margin_khz: Int) -> Reply {
+  body = json.object().put("spacing_khz", spacing_khz).put("margin_khz", margin_khz).finish()
+  admin().put("/limits", body)
+}

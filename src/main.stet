@@ -13,12 +13,14 @@ import ./access { Role }
 import ./accounts
 import ./bands
 import ./database
+import ./site
 import ./stages
 
 fn add_routes(edit router: http.Router<Text>) {
   accounts.add_routes(edit router)
   stages.add_routes(edit router)
   bands.add_routes(edit router)
+  site.add_routes(edit router)
   router.health("/healthz", () => true)
 }
 

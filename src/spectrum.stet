@@ -1,12 +1,14 @@
 // The radio rules, as functions of plain values. Frequencies are whole kilohertz, so every sum and
 // comparison is exact.
+import json { Json }
+import sql { Row }
 
 // Up to 100 GHz, which is far above any microphone.
 pub type Khz = Int where 1 <= it <= 100_000_000
 pub type Margin = Int where 0 <= it <= 100_000_000
 
 // Two carriers may be exactly the spacing apart. A phantom has to miss by more than the margin.
-pub data Limits { spacing_khz: Khz, margin_khz: Margin }
+pub data Limits is Json, Row { spacing_khz: Khz, margin_khz: Margin }
 
 // A stage may use both of its edges.
 pub data Band { low_khz: Khz, high_khz: Khz }

@@ -1,0 +1,27 @@
+// What all stages share: the spacing and the margin.
+import server/db { Tx }
+import server/http { SignedIn }
+import server/row
+import server/verbs { Verbs }
+import ./access { Coordinator }
+import ./spectrum { Limits }
+
+pub fn add_routes(edit router: http.Router<Text>) {
+  router.query("GET /limits", show_limits)
+  router.change("PUT /limits", set_limits)
+}
+
+fn load_limits(edit tx: Tx) -> Limits {
+  row.required(tx.one<Limits>("select spacing_khz, margin_khz from {access.limits()}"))
+}
+
+fn show_limits(_: SignedIn<Text>, edit tx: Tx) -> Limits { load_limits(edit tx) }
+
+fn set_limits(coordinator: Coordinator, edit tx: Tx, limits: Limits) -> Limits {
+  tx.must_change("""
+    update {access.limits_to_set(coordinator)}
+    set spacing_khz = {limits.spacing_khz}, margin_khz = {limits.margin_khz}
+    where is_only_row
+    """)
+  limits
+}
