@@ -1,13 +1,17 @@
 // Who is calling, and which rows they may reach. A statement can only take a table from one of
 // these functions, so a handler can't forget the rule.
 
+import error
 import json { Json }
 import keys
 import sql { Row }
 import server/auth
+import server/db { Tx }
 import server/http { MaybeStaff, SignedIn, Staff }
 import server/row_ids { Id }
 import server/tables
+import server/verbs
+import ./spectrum { Khz }
 
 // ## Callers
 
@@ -38,6 +42,22 @@ pub fn sign_in(request: http.SignInRequest, admin_token: keys.Key) -> auth.SignI
     owner = Accounts.whole().find_by_token<TokenOwner>("token_hash", hash) else return :unknown
     :found("{owner.id}", Int(owner.role))
   })
+}
+
+// An engineer who works the stage in the request's path.
+pub check StageEngineer { pub readonly id: Int, pub readonly stage_id: Int }
+
+pub data OnStage { stage_id: Int }
+
+pub StageEngineer is verbs.Caller<Text> {
+  checks = ["works the stage"]
+
+  fn admit(take by: SignedIn<Text>, given: OnStage, edit tx: Tx) -> StageEngineer {
+    id = tx.one<Int>(
+      "select engineer_id from {assignments_of(by)} where stage_id = {given.stage_id}"
+    ) else fail error.forbidden("you aren't one of that stage's engineers")
+    StageEngineer { id, stage_id: given.stage_id }
+  }
 }
 
 // ## Accounts
@@ -112,6 +132,10 @@ pub fn visible_bands(user: MaybeStaff<Text>) -> sql.Rows<Bands> {
   Bands.rows().where("stage_id in (select stage.id from {visible_stages(user)})").read_only()
 }
 
+pub fn stage_bands(engineer: StageEngineer) -> sql.Rows<Bands> {
+  Bands.rows().where("stage_id = {engineer.stage_id}").read_only()
+}
+
 // ## Limits
 
 pub type SiteLimits {}
@@ -120,3 +144,31 @@ SiteLimits is tables.Shared { name = "limits" }
 pub fn limits() -> sql.Rows<SiteLimits> { SiteLimits.rows().read_only() }
 
 pub fn limits_to_set(_: Coordinator) -> sql.Writable<SiteLimits, sql.Everyone> { SiteLimits.rows() }
+
+// ## Claims
+
+pub type Claims {}
+
+Claims is tables.Shared {
+  name = "claim"
+  fixed = ["stage_id", "engineer_id", "frequency_khz"]
+}
+
+pub Claims is row_ids.Table {
+  Key = Int
+  fn column() -> row_ids.Column { Claims.whole().ids_in("id") }
+}
+
+pub fn stage_claims(engineer: StageEngineer) -> sql.Writable<Claims, sql.Everyone> {
+  Claims.rows().restrict_to("stage_id = {engineer.stage_id}")
+}
+
+// The claims that a caller may see and release.
+pub fn managed_claims(user: MaybeStaff<Text>) -> sql.Writable<Claims, sql.Everyone> {
+  Claims.rows().where("stage_id in (select stage.id from {visible_stages(user)})")
+}
+
+// A check needs every stage's frequencies, whoever is asking, but not whose they are.
+pub fn all_carriers(edit tx: Tx) -> List<Khz> {
+  tx.all<Khz>("select frequency_khz from {Claims.rows()} order by frequency_khz")
+}

@@ -54,5 +54,17 @@ pub Migrations is db.Schema {
         insert into limits (spacing_khz, margin_khz) values (300, 100)
         """,
     ),
+    db.step(
+      "create_claim",
+      """
+        create table claim (
+          id bigserial primary key,
+          stage_id bigint not null references stage,
+          engineer_id bigint not null references account,
+          frequency_khz bigint not null unique check (frequency_khz between 1 and 100000000),
+          claimed_at timestamptz not null default now());
+        create index claim_by_stage on claim (stage_id)
+        """,
+    ),
   ]
 }

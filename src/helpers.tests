@@ -51,3 +51,27 @@ pub fn put_limits(spacing_khz: Int, margin_khz: Int) -> Reply {
   body = json.object().put("spacing_khz", spacing_khz).put("margin_khz", margin_khz).finish()
   admin().put("/limits", body)
 }
+
+// An engineer at work on a stage.
+pub data Desk { id: Int, client: TestClient, stage_id: Int }
+
+// Adds a stage that has 470 to 700 MHz, and an engineer for it.
+pub fn add_desk(name: Str) -> Desk {
+  stage_id = add_stage("{name}'s stage")
+  expect add_band(stage_id, 470_000, 700_000).status() == 201
+  Person { id, client } = take add_engineer(name, stage_id)
+  Desk { id, client, stage_id }
+}
+
+pub fn Desk.ask(self, frequency_khz: Int) -> Reply {
+  body = json.object().put("frequency_khz", frequency_khz).finish()
+  @client.post("/stages/{@stage_id}/claims", body)
+}
+
+// Asks for a frequency, and returns "granted" or the code of the refusal.
+pub fn Desk.outcome(self, frequency_khz: Int) -> Text {
+  reply = @ask(frequency_khz)
+  if reply.status() == 201 { return "granted" }
+  expect reply.status() == 409
+  reply.text_at("code")
+}

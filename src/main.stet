@@ -12,6 +12,7 @@ import server/http
 import ./access { Role }
 import ./accounts
 import ./bands
+import ./claims
 import ./database
 import ./site
 import ./stages
@@ -21,6 +22,7 @@ fn add_routes(edit router: http.Router<Text>) {
   stages.add_routes(edit router)
   bands.add_routes(edit router)
   site.add_routes(edit router)
+  claims.add_routes(edit router)
   router.health("/healthz", () => true)
 }
 

@@ -1,14 +1,18 @@
-// What all stages share: the spacing and the margin.
+// What all stages share: the spacing, the margin and the frequencies in use.
 import server/db { Tx }
 import server/http { SignedIn }
 import server/row
 import server/verbs { Verbs }
 import ./access { Coordinator }
-import ./spectrum { Limits }
+import ./spectrum { Limits, Site }
 
 pub fn add_routes(edit router: http.Router<Text>) {
   router.query("GET /limits", show_limits)
   router.change("PUT /limits", set_limits)
+}
+
+pub fn load(edit tx: Tx) -> Site {
+  Site { limits: load_limits(edit tx), carriers: access.all_carriers(edit tx) }
 }
 
 fn load_limits(edit tx: Tx) -> Limits {

@@ -11,7 +11,7 @@ pub type Margin = Int where 0 <= it <= 100_000_000
 pub data Limits is Json, Row { spacing_khz: Khz, margin_khz: Margin }
 
 // A stage may use both of its edges.
-pub data Band { low_khz: Khz, high_khz: Khz }
+pub data Band is Row { low_khz: Khz, high_khz: Khz }
 
 // The frequencies in use on all stages, in any order.
 pub data Site { limits: Limits, carriers: List<Khz> }

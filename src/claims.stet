@@ -1,0 +1,81 @@
+// Engineers claim and release frequencies. A claim is active for as long as its row exists.
+import error
+import json { Json }
+import sql { Row }
+import server/db { Page, Tx }
+import server/http { Created, MaybeStaff }
+import server/row
+import server/row_ids { Id }
+import server/verbs { Verbs }
+import ./access { Claims, StageEngineer }
+import ./inputs { Paging }
+import ./site
+import ./spectrum { Band, Khz, Refusal }
+
+// This quota bounds the work of a check. With a margin of just 10 kHz, so many carriers would need
+// over 1 GHz of spectrum.
+const max_claims = 500
+
+pub fn add_routes(edit router: http.Router<Text>) {
+  router.read("GET /claims", list_claims)
+  router.change("POST /stages/:stage_id/claims", request_claim)
+  router.change("DELETE /claims/:id", release)
+}
+
+// With an Id, a repeat of a request gets 409 once its claim is released, and not the old grant.
+data Claim is Json, Row {
+  id: Id<Claims>,
+  stage_id: Int,
+  engineer_id: Int,
+  frequency_khz: Khz,
+  claimed_at: Moment,
+}
+
+data Filter is http.Query { stage_id: Int? = none }
+
+fn list_claims(user: MaybeStaff<Text>, filter: Filter, paging: Paging) -> Page<Claim> {
+  var rows = access.managed_claims(user).read_only()
+  if filter.stage_id is some(stage_id) { rows = rows.where("stage_id = {stage_id}") }
+  db.page<Claim>(rows, "frequency_khz", paging.page())
+}
+
+data NewClaim is Json { frequency_khz: Khz }
+
+// The transaction is serializable, and reads every carrier before it adds one. So if another claim
+// commits in between, this one runs again and sees it.
+fn request_claim(engineer: StageEngineer, edit tx: Tx, new: NewClaim) -> Created<Claim> {
+  current = site.load(edit tx)
+  bands = load_bands(edit tx, engineer)
+  if current.refusal(bands, new.frequency_khz) is some(refusal) { fail refused(refusal) }
+  if current.carriers.size >= max_claims {
+    fail error.conflict("the site already has {max_claims} active claims", code: "site_full")
+  }
+
+  Created(save_claim(edit tx, engineer, new.frequency_khz))
+}
+
+fn load_bands(edit tx: Tx, engineer: StageEngineer) -> List<Band> {
+  tx.all<Band>("select low_khz, high_khz from {access.stage_bands(engineer)}")
+}
+
+fn save_claim(edit tx: Tx, engineer: StageEngineer, frequency_khz: Khz) -> Claim {
+  row.required(tx.execute_one<Claim>("""
+    insert into {access.stage_claims(engineer)} (stage_id, engineer_id, frequency_khz)
+    values ({engineer.stage_id}, {engineer.id}, {frequency_khz}) returning *
+    """))
+}
+
+fn refused(refusal: Refusal) -> error.Error {
+  match refusal {
+    :out_of_band =>
+      error.conflict("that isn't in a band approved for this stage", code: "out_of_band")
+    :too_close => error.conflict("that's too close to a frequency in use", code: "too_close")
+    :intermodulation =>
+      error.conflict("that would intermodulate with frequencies in use", code: "intermodulation")
+  }
+}
+
+// Another stage's claim gets 404, as if it didn't exist.
+fn release(user: MaybeStaff<Text>, edit tx: Tx, id: Int) {
+  tx.must_change("delete from {access.managed_claims(user)} where id = {id}")
+}

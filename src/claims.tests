@@ -1,0 +1,82 @@
+import server/scenarios { kill, start }
+import ./helpers { Desk, add_band, add_desk, add_engineer, admin, put_limits, with_server }
+
+with scenarios
+
+test "an engineer claims a frequency, which is free again once it's released" {
+  with_server(() => {
+    (ann, bo) = (add_desk("ann"), add_desk("bo"))
+    granted = ann.ask(500_000)
+    expect granted.status() == 201 and granted.int_at("frequency_khz") == 500_000
+    expect granted.int_at("stage_id") == ann.stage_id and granted.int_at("engineer_id") == ann.id
+
+    kill()
+    start([])
+    expect ann.client.get("/claims").json_at("items.0") == granted.body
+    expect bo.outcome(500_000) == "too_close"
+
+    path = "/claims/{granted.int_at("id")}"
+    expect ann.client.delete(path).status() == 204 and ann.client.delete(path).status() == 404
+    expect bo.outcome(500_000) == "granted"
+  })
+}
+
+test "a claim needs a band of its own stage" {
+  with_server(() => {
+    (ann, bo) = (add_desk("ann"), add_desk("bo"))
+    _ = add_band(bo.stage_id, 823_000, 832_000)
+    expect ann.outcome(825_000) == "out_of_band" and bo.outcome(825_000) == "granted"
+    expect ann.ask(0).status() == 400 and ann.ask(Int.max_value()).status() == 400
+  })
+}
+
+test "every stage's carriers count, under the coordinator's limits" {
+  with_server(() => {
+    (ann, bo, cy) = (add_desk("ann"), add_desk("bo"), add_desk("cy"))
+    expect put_limits(400, 50).status() == 200
+    expect ann.outcome(500_000) == "granted"
+    expect bo.outcome(500_399) == "too_close" and bo.outcome(502_000) == "granted"
+    expect cy.outcome(504_050) == "intermodulation"  // It's the victim of 2 × 502 − 500.
+    expect cy.outcome(501_000) == "intermodulation"  // It's the cause: 2 × 501 − 500 is 502.
+    expect cy.outcome(510_000) == "granted"
+    expect ann.outcome(512_050) == "intermodulation"  // 502 + 510 − 500
+    expect ann.outcome(512_051) == "granted"
+  })
+}
+
+test "only a stage's engineers claim for it" {
+  with_server(() => {
+    (ann, bo) = (add_desk("ann"), add_desk("bo"))
+    expect Desk { ..bo, stage_id: ann.stage_id }.ask(500_000).status() == 403
+    expect Desk { ..ann, client: admin() }.ask(500_000).status() == 403
+    expect admin().get("/claims").int_at("items.size") == 0
+  })
+}
+
+test "a stage's engineers and the coordinators see and release its claims, and nobody else" {
+  with_server(() => {
+    (ann, bo) = (add_desk("ann"), add_desk("bo"))
+    colleague = add_engineer("cy", ann.stage_id).client
+    (first, second) = (ann.ask(500_000).int_at("id"), ann.ask(501_000).int_at("id"))
+    expect bo.outcome(510_000) == "granted"
+
+    expect bo.client.get("/claims?stage_id={ann.stage_id}").int_at("items.size") == 0
+    expect colleague.get("/claims").int_at("items.size") == 2
+    expect admin().get("/claims").int_at("items.size") == 3
+    expect admin().get("/claims?stage_id={bo.stage_id}").int_at("items.size") == 1
+
+    expect bo.client.delete("/claims/{first}").status() == 404
+    expect colleague.delete("/claims/{first}").status() == 204
+    expect admin().delete("/claims/{second}").status() == 204
+  })
+}
+
+test "an engineer who leaves a stage loses access, and their frequency stays protected" {
+  with_server(() => {
+    (ann, bo) = (add_desk("ann"), add_desk("bo"))
+    id = ann.ask(500_000).int_at("id")
+    expect admin().delete("/stages/{ann.stage_id}/engineers/{ann.id}").status() == 204
+    expect ann.ask(510_000).status() == 403 and ann.client.delete("/claims/{id}").status() == 404
+    expect bo.outcome(500_000) == "too_close"
+  })
+}
