@@ -1,3 +1,4 @@
+import tasks
 import server/scenarios { kill, start }
 import ./helpers { Desk, add_band, add_desk, add_engineer, admin, put_limits, with_server }
 
@@ -78,5 +79,52 @@ test "an engineer who leaves a stage loses access, and their frequency stays pro
     expect admin().delete("/stages/{ann.stage_id}/engineers/{ann.id}").status() == 204
     expect ann.ask(510_000).status() == 403 and ann.client.delete("/claims/{id}").status() == 404
     expect bo.outcome(500_000) == "too_close"
+  })
+}
+
+fn outcomes_at_once(desks: [Desk], wanted: [Int]) -> List<Text> {
+  simulate(only: [], () => tasks.map_index(wanted.size, i => desks[i].outcome(wanted[i]))).sorted()
+}
+
+test "of two claims at once that are too close, just one succeeds" {
+  set_time_limit(120s)
+  with_server(() => {
+    desks = [add_desk("ann"), add_desk("bo")]
+    expect outcomes_at_once(desks, [500_000, each(500_000, 500_100)]) == ["granted", "too_close"]
+    expect admin().get("/claims").int_at("items.size") == 1
+  })
+}
+
+// Any two of these get along, so each request is fine against all but the latest state.
+test "of three claims at once that intermodulate, just two succeed" {
+  set_time_limit(120s)
+  with_server(() => {
+    desks = [add_desk("ann"), add_desk("bo"), add_desk("cy")]
+    expect outcomes_at_once(desks, [500_000, 501_000, 502_000])
+      == ["granted", "granted", "intermodulation"]
+    expect admin().get("/claims").int_at("items.size") == 2
+  })
+}
+
+test "claims at once that don't conflict all succeed" {
+  set_time_limit(120s)
+  with_server(() => {
+    desks = [add_desk("ann"), add_desk("bo"), add_desk("cy")]
+    expect outcomes_at_once(desks, [500_000, 501_000, 510_000]) == ["granted", "granted", "granted"]
+  })
+}
+
+test "a retry gets its grant even if a reply is lost, but not once that's been released" {
+  set_time_limit(120s)
+  with_server(() => {
+    desk = add_desk("ann")
+    retrying = Desk { ..desk, client: desk.client.with_header("idempotency-key", "k") }
+    _ = simulate(only: [:lost_reply], () => retrying.ask(500_000))
+    id = retrying.ask(500_000).int_at("id")
+    expect admin().get("/claims").int_at("items.size") == 1
+
+    expect admin().delete("/claims/{id}").status() == 204
+    expect retrying.ask(500_000).status() == 409
+    expect admin().get("/claims").int_at("items.size") == 0
   })
 }
