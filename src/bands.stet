@@ -48,6 +48,7 @@ fn approve(
   Created(band)
 }
 
+// The rule claim_is_in_band refuses this with 409 if it would leave a claim outside every band.
 fn withdraw(coordinator: Coordinator, edit tx: Tx, stage_id: Int, id: Int) {
   bands = access.all_bands(coordinator)
   tx.must_change("delete from {bands} where id = {id} and stage_id = {stage_id}")

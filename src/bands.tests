@@ -1,5 +1,6 @@
+import tasks
 import server/scenarios
-import ./helpers { add_band, add_engineer, add_stage, admin, with_server }
+import ./helpers { add_band, add_desk, add_engineer, add_stage, admin, with_server }
 
 with scenarios
 
@@ -35,5 +36,38 @@ test "bands may overlap or hold one frequency, but can't be backwards or repeate
 
     expect add_band(stage, 470_000, 480_000).text_at("code") == "already_approved"
     expect add_band(99, 470_000, 480_000).status() == 404
+  })
+}
+
+test "a band can't be withdrawn while a claim has no other" {
+  with_server(() => {
+    (ann, _) = (add_desk("ann"), add_desk("bo"))  // Bo's stage has the same band, which is no help.
+    path = "/stages/{ann.stage_id}/bands"
+    expect ann.outcome(500_000) == "granted"
+    expect admin().delete("{path}/1").status() == 409
+
+    narrow = add_band(ann.stage_id, 500_000, 500_000).int_at("id")
+    expect admin().delete("{path}/1").status() == 204
+    expect admin().delete("{path}/{narrow}").status() == 409
+
+    expect ann.client.delete("/claims/1").status() == 204
+    expect admin().delete("{path}/{narrow}").status() == 204
+    expect ann.outcome(500_000) == "out_of_band"
+  })
+}
+
+test "of a claim and the withdrawal of its band, just one succeeds" {
+  set_time_limit(120s)
+  with_server(() => {
+    ann = add_desk("ann")
+    (outcome, status) = simulate(
+      only: [],
+      () => tasks.all(
+        () => ann.outcome(500_000),
+        () => admin().delete("/stages/{ann.stage_id}/bands/1").status(),
+      ),
+    )
+
+    expect (outcome == "granted" and status == 409) or (outcome == "out_of_band" and status == 204)
   })
 }

@@ -1,5 +1,6 @@
 // The tables, and the rules that the database itself keeps.
 import server/db
+import server/db_rules
 import server/idempotency_sql
 
 pub type Migrations {}
@@ -65,6 +66,15 @@ pub Migrations is db.Schema {
           claimed_at timestamptz not null default now());
         create index claim_by_stage on claim (stage_id)
         """,
+    ),
+    db_rules.always(
+      "claim_is_in_band",
+      "claim",
+      """
+        exists (select 1 from band where band.stage_id = claim.stage_id
+          and band.low_khz <= claim.frequency_khz and claim.frequency_khz <= band.high_khz)
+        """,
+      message: "An active claim needs that band. Release the claim first.",
     ),
   ]
 }

@@ -1,4 +1,5 @@
 // What all stages share: the spacing, the margin and the frequencies in use.
+import error
 import server/db { Tx }
 import server/http { SignedIn }
 import server/row
@@ -22,10 +23,18 @@ fn load_limits(edit tx: Tx) -> Limits {
 fn show_limits(_: SignedIn<Text>, edit tx: Tx) -> Limits { load_limits(edit tx) }
 
 fn set_limits(coordinator: Coordinator, edit tx: Tx, limits: Limits) -> Limits {
+  if Site { ..load(edit tx), limits }.first_misfit() is some(khz) {
+    fail error.conflict("the claim at {khz} kHz would break those limits", code: "claims_conflict")
+  }
+
+  save_limits(edit tx, coordinator, limits)
+  limits
+}
+
+fn save_limits(edit tx: Tx, coordinator: Coordinator, limits: Limits) {
   tx.must_change("""
     update {access.limits_to_set(coordinator)}
     set spacing_khz = {limits.spacing_khz}, margin_khz = {limits.margin_khz}
     where is_only_row
     """)
-  limits
 }

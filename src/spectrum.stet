@@ -30,6 +30,8 @@ pub fn Hit.involves(self, carrier: Khz) -> Bool {
 // or suffer.
 pub data Conflicts { too_close: List<Khz>, hits: List<Hit> }
 
+pub fn Conflicts.is_empty(self) -> Bool { @too_close.is_empty() and @hits.is_empty() }
+
 pub fn Site.conflicts(self, newcomer: Khz) -> Conflicts {
   var on_air = copy @carriers
   on_air.push_unique(newcomer)
@@ -88,5 +90,16 @@ pub fn Site.refusal(self, bands: [Band], newcomer: Khz) -> Refusal? {
   conflicts = @conflicts(newcomer)
   if not conflicts.too_close.is_empty() { return :too_close }
   if not conflicts.hits.is_empty() { return :intermodulation }
+  none
+}
+
+// Returns the first carrier that conflicts with those before it, as one may under tighter limits.
+pub fn Site.first_misfit(self) -> Khz? {
+  var checked = Site { limits: @limits, carriers: [] }
+  for carrier in @carriers {
+    if not checked.conflicts(carrier).is_empty() { return carrier }
+    checked.carriers.push(carrier)
+  }
+
   none
 }

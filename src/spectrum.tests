@@ -78,3 +78,14 @@ test "a frequency is granted just when the model finds the site clean with it" (
     if is_granted { site.carriers.push(khz) }
   }
 }
+
+test "a site has a misfit just when the model finds a conflict" (
+  wanted: List<Crowded>,
+  spacing: Small,
+  margin: Small,
+) {
+  carriers = wanted.first_items(8).map(khz => Khz(khz))
+  site = Site { limits: Limits { spacing_khz: spacing, margin_khz: margin - 1 }, carriers }
+  expect (site.first_misfit() is none)
+    == model_is_clean(carriers.map(khz => Int(khz)), spacing, margin - 1)
+}
