@@ -159,6 +159,8 @@ pub Claims is row_ids.Table {
   fn column() -> row_ids.Column { Claims.whole().ids_in("id") }
 }
 
+pub fn all_claims(_: Coordinator) -> sql.Rows<Claims> { Claims.rows().read_only() }
+
 pub fn stage_claims(engineer: StageEngineer) -> sql.Writable<Claims, sql.Everyone> {
   Claims.rows().restrict_to("stage_id = {engineer.stage_id}")
 }

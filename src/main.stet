@@ -12,6 +12,7 @@ import server/http
 import ./access { Role }
 import ./accounts
 import ./bands
+import ./blockers
 import ./claims
 import ./database
 import ./site
@@ -23,6 +24,7 @@ fn add_routes(edit router: http.Router<Text>) {
   bands.add_routes(edit router)
   site.add_routes(edit router)
   claims.add_routes(edit router)
+  blockers.add_routes(edit router)
   router.health("/healthz", () => true)
 }
 

@@ -32,6 +32,10 @@ pub data Conflicts { too_close: List<Khz>, hits: List<Hit> }
 
 pub fn Conflicts.is_empty(self) -> Bool { @too_close.is_empty() and @hits.is_empty() }
 
+pub fn Conflicts.involves(self, carrier: Khz) -> Bool {
+  @too_close.has(carrier) or @hits.any(hit => hit.involves(carrier))
+}
+
 pub fn Site.conflicts(self, newcomer: Khz) -> Conflicts {
   var on_air = copy @carriers
   on_air.push_unique(newcomer)

@@ -1,0 +1,79 @@
+import random
+import server/scenarios { Reply }
+import ./helpers { add_desk, admin, put_limits, with_server }
+import ./model { model_conflicts, model_is_clean }
+
+with scenarios
+
+fn ask_about(khz: Int) -> Reply { admin().get("/blockers?frequency_khz={khz}") }
+
+fn blocking(khz: Int) -> List<Int> {
+  reply = ask_about(khz)
+  List.filled_by(reply.int_at("blockers.size"), i => reply.int_at("blockers.{i}.frequency_khz"))
+}
+
+test "a blocker comes with its stage and its engineer" {
+  with_server(() => {
+    (_, bo) = (add_desk("ann"), add_desk("bo"))
+    expect ask_about(500_100).body == `{"blockers":[],"too_close_khz":[],"phantoms":[]}`
+
+    expect bo.outcome(500_000) == "granted"
+    reply = ask_about(500_100)
+    expect reply.json_at("blockers")
+      == `[{"claim_id":1,"frequency_khz":500000,"stage_id":2,"stage_name":"bo's stage",`
+        + `"engineer_id":3,"engineer_name":"bo"}]`
+    expect reply.json_at("too_close_khz") == "[500000]"
+
+    expect bo.client.delete("/claims/1").status() == 204
+    expect blocking(500_100).is_empty()
+  })
+}
+
+test "each claim in a mix is a blocker, and a bystander isn't" {
+  with_server(() => {
+    (ann, bo) = (add_desk("ann"), add_desk("bo"))
+    for khz in [500_000, 502_000] { expect ann.outcome(khz) == "granted" }
+    for khz in [510_000, 650_000] { expect bo.outcome(khz) == "granted" }
+
+    expect blocking(501_020) == [500_000, 502_000]
+    expect ask_about(501_020).json_at("phantoms.0")
+      == `{"added_khz":[501020,501020],"subtracted_khz":500000,"phantom_khz":502040,"victim_khz":502000}`
+    expect blocking(512_000) == [500_000, 502_000, 510_000]
+    expect blocking(502_000) == [502_000]  // A frequency in use is blocked by its holder alone.
+  })
+}
+
+test "only a coordinator may ask, and only about a frequency" {
+  with_server(() => {
+    expect add_desk("ann").client.get("/blockers?frequency_khz=500000").status() == 403
+    expect ask_about(0).status() == 400 and admin().get("/blockers").status() == 400
+  })
+}
+
+// Two stages claim and release within 200 kHz, where most requests are in something's way.
+test "grants and blockers agree with the model over a busy day" {
+  set_time_limit(120s)
+  with_server(() => {
+    desks = [add_desk("ann"), add_desk("bo")]
+    (spacing, margin) = (each(2, 6), 2)
+    expect put_limits(spacing, margin).status() == 200
+    var rng = random.new(7), claim_ids = Map<Int, Int>()
+    for turn in 0..120 {
+      khz = 500_000 + rng.below(200)
+      active = claim_ids.keys().sorted()
+      conflicts = model_conflicts(active + [khz], spacing, margin)
+      in_the_way = active.filter(carrier => conflicts.any(parts => parts.has(carrier)))
+      expect blocking(khz) == if active.has(khz) { [khz] } else { in_the_way }
+
+      reply = desks[turn % 2].ask(khz)
+      expect reply.status()
+        == if model_is_clean(active + [khz], spacing, margin) { 201 } else { 409 }
+      if reply.status() == 201 { claim_ids[khz] = reply.int_at("id") }
+
+      if turn % 10 == 9 and rng.choice(active) is some(released) {
+        id = claim_ids.swap_remove(released) else panic("it's one of the keys")
+        expect admin().delete("/claims/{id}").status() == 204
+      }
+    }
+  })
+}
