@@ -23,7 +23,7 @@ fn load_limits(edit tx: Tx) -> Limits {
 fn show_limits(_: SignedIn<Text>, edit tx: Tx) -> Limits { load_limits(edit tx) }
 
 fn set_limits(coordinator: Coordinator, edit tx: Tx, limits: Limits) -> Limits {
-  if Site { ..load(edit tx), limits }.first_misfit() is some(khz) {
+  if Site { ..load(edit tx), limits }.find_misfit() is some(khz) {
     fail error.conflict("the claim at {khz} kHz would break those limits", code: "claims_conflict")
   }
 

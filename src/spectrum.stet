@@ -26,11 +26,16 @@ pub fn Hit.involves(self, carrier: Khz) -> Bool {
   carrier == @low or carrier == @high or carrier == @minus or carrier == @victim
 }
 
+// Adding a carrier and subtracting it again makes no phantom, and a victim is another carrier than
+// those that mix.
+fn Hit.is_real(self) -> Bool {
+  is_phantom = @minus != @low and @minus != @high
+  is_phantom and @victim != @low and @victim != @high and @victim != @minus
+}
+
 // All that's in a newcomer's way: the carriers that are too close, and the hits that it would cause
 // or suffer.
 pub data Conflicts { too_close: List<Khz>, hits: List<Hit> }
-
-pub fn Conflicts.is_empty(self) -> Bool { @too_close.is_empty() and @hits.is_empty() }
 
 pub fn Conflicts.involves(self, carrier: Khz) -> Bool {
   @too_close.has(carrier) or @hits.any(hit => hit.involves(carrier))
@@ -70,12 +75,8 @@ fn hits_involving(on_air: [Khz], newcomer: Khz, margin: Margin) -> List<Hit> {
   hits
 }
 
-// Adding a carrier and subtracting it again makes no phantom, and a victim is another carrier than
-// those that mix.
 fn add_if_real(edit hits: List<Hit>, hit: Hit) {
-  is_phantom = hit.minus != hit.low and hit.minus != hit.high
-  is_bystander = hit.victim != hit.low and hit.victim != hit.high and hit.victim != hit.minus
-  if is_phantom and is_bystander { hits.push(hit) }
+  if hit.is_real() { hits.push(hit) }
 }
 
 // Returns the carriers that are within the margin of the target.
@@ -97,13 +98,51 @@ pub fn Site.refusal(self, bands: [Band], newcomer: Khz) -> Refusal? {
   none
 }
 
-// Returns the first carrier that conflicts with those before it, as one may under tighter limits.
-pub fn Site.first_misfit(self) -> Khz? {
-  var checked = Site { limits: @limits, carriers: [] }
-  for carrier in @carriers {
-    if not checked.conflicts(carrier).is_empty() { return carrier }
-    checked.carriers.push(carrier)
+// Returns a carrier that's in conflict with others, as one may be under tighter limits.
+pub fn Site.find_misfit(self) -> Khz? {
+  find_too_close(@carriers, @limits.spacing_khz) else find_victim(@carriers, @limits.margin_khz)
+}
+
+fn find_too_close(carriers: [Khz], spacing: Khz) -> Khz? {
+  for at, carrier in carriers {
+    if carriers[..at].any(earlier => (carrier - earlier).abs() < spacing) { return carrier }
   }
 
   none
+}
+
+data Pair { low: Khz, high: Khz }
+
+fn Pair.sum(self) -> Int { @low + @high }
+
+// `a + b - c` lands near `victim` just when `a + b` is near `c + victim`. So once the pairs are in
+// order of their sums, the two halves of any hit are close together.
+fn find_victim(carriers: [Khz], margin: Margin) -> Khz? {
+  pairs = pairs_by_sum(carriers)
+  for at, lower in pairs {
+    for upper in pairs[at + 1..] {
+      if upper.sum() - lower.sum() > margin { break }
+      if lower.can_hit(upper) { return upper.high }
+      if upper.can_hit(lower) { return lower.high }
+    }
+  }
+
+  none
+}
+
+fn Pair.can_hit(self, other: Pair) -> Bool {
+  Hit { low: @low, high: @high, minus: other.low, victim: other.high }.is_real()
+}
+
+// Each carrier is paired with itself too.
+fn pairs_by_sum(carriers: [Khz]) -> List<Pair> {
+  var pairs = List<Pair>()
+  for low in carriers {
+    for high in carriers {
+      if low <= high { pairs.push(Pair { low, high }) }
+    }
+  }
+
+  pairs.sort_by_int(pair => pair.sum())
+  pairs
 }

@@ -86,6 +86,6 @@ test "a site has a misfit just when the model finds a conflict" (
 ) {
   carriers = wanted.first_items(8).map(khz => Khz(khz))
   site = Site { limits: Limits { spacing_khz: spacing, margin_khz: margin - 1 }, carriers }
-  expect (site.first_misfit() is none)
+  expect (site.find_misfit() is none)
     == model_is_clean(carriers.map(khz => Int(khz)), spacing, margin - 1)
 }

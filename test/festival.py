@@ -1,0 +1,131 @@
+#!/usr/bin/env python3
+"""Runs two copies of the built server on one database. Engineers race for frequencies through
+both, and then fill the site to its quota, where each route does the most work that it can."""
+import contextlib
+import http.client
+import itertools
+import json
+import os
+import random
+import subprocess
+import time
+from concurrent.futures import ThreadPoolExecutor
+
+ADMIN = "the-admin-token-for-this-script"
+PORTS = [int(os.environ["PORT"]), int(os.environ["PORT"]) + 1]
+
+
+def call(token, method, path, body=None, copy=0):
+    with contextlib.closing(http.client.HTTPConnection("127.0.0.1", PORTS[copy], timeout=60)) as c:
+        headers = {"authorization": f"Bearer {token}", "content-type": "application/json"}
+        c.request(method, path, body and json.dumps(body), headers)
+        reply = c.getresponse()
+        return reply.status, json.loads(reply.read() or "null")
+
+
+def admin(method, path, body=None):
+    status, reply = call(ADMIN, method, path, body)
+    assert status in (200, 201, 204), (method, path, status, reply)
+    return reply
+
+
+def wait_until_up(copy):
+    for _ in range(600):
+        with contextlib.suppress(OSError):
+            if call(ADMIN, "GET", "/me", copy=copy)[0] == 200:
+                return
+        time.sleep(0.1)
+    raise TimeoutError("the server didn't start")
+
+
+def add_desk(name):
+    stage = admin("POST", "/stages", {"name": name})["id"]
+    engineer = admin("POST", "/accounts", {"name": name, "role": "engineer"})["id"]
+    admin("PUT", f"/stages/{stage}/engineers/{engineer}")
+    admin("POST", f"/stages/{stage}/bands", {"low_khz": 1, "high_khz": 100_000_000})
+    return stage, admin("POST", f"/accounts/{engineer}/token")["token"]
+
+
+def claim(desks, turn, khz):
+    stage, token = desks[turn % len(desks)]
+    status, reply = call(token, "POST", f"/stages/{stage}/claims", {"frequency_khz": khz}, turn % 2)
+    assert status in (201, 409), (status, reply)
+    return "granted" if status == 201 else reply["code"]
+
+
+def claim_at_once(desks, wanted):
+    with ThreadPoolExecutor(len(desks)) as pool:
+        return list(pool.map(lambda turn: claim(desks, turn, wanted[turn]), range(len(wanted))))
+
+
+def is_clean(carriers, spacing, margin):
+    def choose(n):
+        return itertools.permutations(carriers, n)
+
+    return (
+        all(abs(a - b) >= spacing for a, b in choose(2))
+        and all(abs(2 * a - b - victim) > margin for a, b, victim in choose(3))
+        and all(abs(a + b - c - victim) > margin for a, b, c, victim in choose(4))
+    )
+
+
+def race(desks):
+    admin("PUT", "/limits", {"spacing_khz": 300, "margin_khz": 100})
+    for seed in range(10):
+        wanted = random.Random(seed).choices(range(500_000, 520_000, 25), k=len(desks))
+        outcomes = claim_at_once(desks, wanted)
+        claims = admin("GET", "/claims")["items"]
+        active = [each["frequency_khz"] for each in claims]
+        assert active == sorted(f for f, o in zip(wanted, outcomes) if o == "granted")
+        assert is_clean(active, 300, 100), active
+        for khz, outcome in zip(wanted, outcomes):
+            assert outcome == "granted" or not is_clean(active + [khz], 300, 100), (khz, active)
+        for each in claims:
+            admin("DELETE", f"/claims/{each['id']}")
+
+
+@contextlib.contextmanager
+def timed(what):
+    start = time.monotonic()
+    yield
+    print(f"{what}: {time.monotonic() - start:.3f} s", flush=True)
+
+
+def fill(desks):
+    # No two pairs of these have the same sum (Erdős and Turán's construction, for the prime 503).
+    # They're 100 kHz apart or more, so they stay clean up to a margin of 99.
+    clean = [470_000 + 100 * (2 * 503 * k + k * k % 503) for k in range(503)]
+    admin("PUT", "/limits", {"spacing_khz": 300, "margin_khz": 0})
+    with timed("490 claims, many at once"):
+        assert claim_at_once(desks, clean[:490]) == ["granted"] * 490
+    assert sorted(claim_at_once(desks, clean[490:])) == ["granted"] * 10 + ["site_full"] * 3
+    assert len(admin("GET", "/claims")["items"]) == 500
+
+    with timed("tightening the limits of a full site"):
+        admin("PUT", "/limits", {"spacing_khz": 300, "margin_khz": 99})
+    for margin in (100, 100_000_000):
+        status, reply = call(ADMIN, "PUT", "/limits", {"spacing_khz": 1, "margin_khz": margin})
+        assert (status, reply["code"]) == (409, "claims_conflict"), reply
+
+    middle = clean[250] + 10_050
+    with timed("a refusal on a full site"):
+        assert claim(desks, 0, middle) == "intermodulation"
+    with timed("the blockers on a full site"):
+        assert len(admin("GET", f"/blockers?frequency_khz={middle}")["blockers"]) > 400
+
+
+def main():
+    with contextlib.ExitStack() as stack:
+        for port in PORTS:
+            settings = {**os.environ, "PORT": str(port), "ADMIN_TOKEN": ADMIN}
+            server = stack.enter_context(subprocess.Popen([os.environ["PROGRAM"]], env=settings))
+            stack.callback(server.terminate)
+        for copy in range(len(PORTS)):
+            wait_until_up(copy)
+        desks = [add_desk(f"stage {n}") for n in range(32)]
+        with timed("ten races of 32 engineers"):
+            race(desks)
+        fill(desks)
+
+
+main()
