@@ -3,6 +3,8 @@
 import json { Json }
 import sql { Row }
 
+part spectrum_lemmas
+
 // Up to 100 GHz, which is far above any microphone.
 pub type Khz = Int where 1 <= it <= 100_000_000
 pub type Margin = Int where 0 <= it <= 100_000_000
@@ -15,6 +17,62 @@ pub data Band is Row { low_khz: Khz, high_khz: Khz }
 
 // The frequencies in use on all stages, in any order.
 pub data Site { limits: Limits, carriers: List<Khz> }
+
+// ## The rules, in the spec's words
+// Only claims use these. The code below has its own arithmetic, and is proved to agree with them.
+
+pub spec fn is_in_band(bands: [Band], khz: Khz) -> Bool {
+  any band in bands { band.low_khz <= khz <= band.high_khz }
+}
+
+spec fn distance(a: Int, b: Int) -> Int { max(a - b, b - a) }
+
+spec fn is_spaced(carriers: [Khz], spacing: Int) -> Bool {
+  every i, a in carriers {
+    every j, b in carriers { i == j or distance(a, b) >= spacing }
+  }
+}
+
+// Twice `a` minus `b` lands within the margin of another carrier.
+spec fn two_tones_hit(a: Int, b: Int, victim: Int, margin: Int) -> Bool {
+  a != b and victim != a and victim != b and distance(2 * a - b, victim) <= margin
+}
+
+// The sum of `a` and `b` minus a third lands within the margin of another carrier.
+spec fn three_tones_hit(a: Int, b: Int, c: Int, victim: Int, margin: Int) -> Bool {
+  a != b
+    and a != c
+    and b != c
+    and victim != a
+    and victim != b
+    and victim != c
+    and distance(a + b - c, victim) <= margin
+}
+
+spec fn mix_hits(a: Int, b: Int, c: Int, victim: Int, margin: Int) -> Bool {
+  if a == b {
+    two_tones_hit(a, c, victim, margin)
+  } else {
+    three_tones_hit(a, b, c, victim, margin)
+  }
+}
+
+spec fn is_phantom_free(carriers: [Khz], margin: Int) -> Bool {
+  every a in carriers {
+    every b in carriers {
+      every c in carriers {
+        every victim in carriers { not mix_hits(a, b, c, victim, margin) }
+      }
+    }
+  }
+}
+
+// No microphone interferes with another.
+pub spec fn is_clean(carriers: [Khz], limits: Limits) -> Bool {
+  is_spaced(carriers, limits.spacing_khz) and is_phantom_free(carriers, limits.margin_khz)
+}
+
+// ## What's in a newcomer's way
 
 // The phantom signal at `low + high - minus`, and the carrier that it lands on. If `low` and `high`
 // are one carrier, that's twice one frequency minus another.
@@ -38,10 +96,36 @@ fn Hit.is_real(self) -> Bool {
 pub data Conflicts { too_close: List<Khz>, hits: List<Hit> }
 
 pub fn Conflicts.involves(self, carrier: Khz) -> Bool {
+  claim result == (@too_close.has(carrier) or any hit in @hits { takes_part(carrier, hit) })
+
   @too_close.has(carrier) or @hits.any(hit => hit.involves(carrier))
 }
 
+spec fn is_hit_among(hit: Hit, on_air: [Khz], margin: Int) -> Bool {
+  hit.low <= hit.high
+    and mix_hits(hit.low, hit.high, hit.minus, hit.victim, margin)
+    and on_air.has(hit.low)
+    and on_air.has(hit.high)
+    and on_air.has(hit.minus)
+    and on_air.has(hit.victim)
+}
+
+spec fn takes_part(carrier: Khz, hit: Hit) -> Bool {
+  hit.low == carrier or hit.high == carrier or hit.minus == carrier or hit.victim == carrier
+}
+
 pub fn Site.conflicts(self, newcomer: Khz) -> Conflicts {
+  claim every carrier: Khz {
+    result.too_close.has(carrier)
+      == (@carriers.has(carrier) and distance(carrier, newcomer) < @limits.spacing_khz)
+  }
+
+  claim every hit: Hit {
+    result.hits.has(hit)
+      == (is_hit_among(hit, @carriers + [newcomer], @limits.margin_khz)
+        and takes_part(newcomer, hit))
+  }
+
   var on_air = copy @carriers
   on_air.push_unique(newcomer)
   on_air.sort()
@@ -54,56 +138,157 @@ pub fn Site.conflicts(self, newcomer: Khz) -> Conflicts {
 // A hit has four parts. The newcomer is one, the loops choose two more, and the sum then says where
 // the last has to be. So this takes n² searches, where trying every mix would take n⁴ steps.
 fn hits_involving(on_air: [Khz], newcomer: Khz, margin: Margin) -> List<Hit> {
+  proved require on_air.is_sorted() and on_air.has(newcomer)
+  claim every hit: Hit {
+    result.has(hit) == (is_hit_among(hit, on_air, margin) and takes_part(newcomer, hit))
+  }
+
   var hits = List<Hit>()
-  for one in on_air {
-    for other in on_air {
-      // The newcomer is added, or doubled.
-      (low, high) = (min(newcomer, one), max(newcomer, one))
-      for victim in near(on_air, newcomer + one - other, margin) {
-        add_if_real(edit hits, Hit { low, high, minus: other, victim })
+  for i, one in on_air {
+    invariant every hit: Hit {
+      hits.has(hit)
+        == (is_hit_among(hit, on_air, margin)
+          and takes_part(newcomer, hit)
+          and on_air[..i].has(chosen_parts(hit, newcomer).0))
+    }
+
+    for j, other in on_air {
+      invariant every hit: Hit {
+        (first, second) = chosen_parts(hit, newcomer)
+        hits.has(hit)
+          == (is_hit_among(hit, on_air, margin)
+            and takes_part(newcomer, hit)
+            and (on_air[..i].has(first) or (first == one and on_air[..j].has(second))))
       }
 
-      // It's subtracted, or it's the victim. Those two parts can trade places in any hit.
-      if one > other { continue }
-      for last in near(on_air, one + other - newcomer, margin) {
-        add_if_real(edit hits, Hit { low: one, high: other, minus: newcomer, victim: last })
-        add_if_real(edit hits, Hit { low: one, high: other, minus: last, victim: newcomer })
-      }
+      hits.append(hits_with(on_air, newcomer, one, other, margin))
     }
   }
 
   hits
 }
 
-fn add_if_real(edit hits: List<Hit>, hit: Hit) {
-  if hit.is_real() { hits.push(hit) }
+fn hits_with(on_air: [Khz], newcomer: Khz, one: Khz, other: Khz, margin: Margin) -> List<Hit> {
+  proved require on_air.is_sorted()
+    and on_air.has(newcomer)
+    and on_air.has(one)
+    and on_air.has(other)
+  claim every hit: Hit {
+    result.has(hit)
+      == (is_hit_among(hit, on_air, margin)
+        and takes_part(newcomer, hit)
+        and chosen_parts(hit, newcomer) == (one, other))
+  }
+
+  // The newcomer is added, or doubled.
+  (low, high) = (min(newcomer, one), max(newcomer, one))
+  victims = near(on_air, newcomer + one - other, margin)
+  var hits = victims.map(victim => Hit { low, high, minus: other, victim })
+  prove every hit: Hit {
+    hits.has(hit)
+      == (hit.low == low and hit.high == high and hit.minus == other and victims.has(hit.victim))
+  }
+
+  // It's subtracted, or it's the victim. Those two parts can trade places in any hit.
+  if one <= other {
+    rest = near(on_air, one + other - newcomer, margin)
+    caused = rest.map(victim => Hit { low: one, high: other, minus: newcomer, victim })
+    suffered = rest.map(minus => Hit { low: one, high: other, minus, victim: newcomer })
+    prove every hit: Hit {
+      caused.has(hit)
+        == (hit.low == one and hit.high == other and hit.minus == newcomer and rest.has(hit.victim))
+    }
+
+    prove every hit: Hit {
+      suffered.has(hit)
+        == (hit.low == one and hit.high == other and hit.victim == newcomer and rest.has(hit.minus))
+    }
+
+    hits += caused + suffered
+  }
+
+  prove every hit: Hit {
+    hits.filter(each => each.is_real()).has(hit) == (hits.has(hit) and hit.is_real())
+  }
+
+  hits.filter(hit => hit.is_real())
 }
 
 // Returns the carriers that are within the margin of the target.
 fn near(sorted: [Khz], target: Int, margin: Margin) -> [Khz] {
+  proved require sorted.is_sorted()
+  claim every carrier: Khz {
+    result.has(carrier) == (sorted.has(carrier) and distance(carrier, target) <= margin)
+  }
+
   start = sorted.partition_point(carrier => carrier < target - margin)
   var end = start
   while end < sorted.size and sorted[end] <= target + margin { end += 1 }
   sorted[start..end]
 }
 
+// Whoever releases the claims that block a frequency can then have it.
+pub proof fn releasing_blockers_frees(
+  site: Site,
+  newcomer: Khz,
+  conflicts: Conflicts,
+  kept: [Khz],
+) {
+  require site.conflicts(newcomer) returns _ and site.conflicts(newcomer) == conflicts
+  require is_clean(kept, site.limits)
+  require every carrier in kept {
+    site.carriers.has(carrier) and not conflicts.involves(carrier)
+  }
+
+  claim is_clean(kept + [newcomer], site.limits)
+
+  prove every hit: Hit {
+    if is_hit_among(hit, kept + [newcomer], site.limits.margin_khz) { conflicts.hits.has(hit) }
+  }
+
+  no_hits_means_phantom_free(kept + [newcomer], site.limits.margin_khz)
+}
+
+// ## Whether to grant a claim
+
 pub type Refusal = out_of_band | too_close | intermodulation
 
 // Returns why a stage that has these bands can't have this frequency, or none if it can.
 pub fn Site.refusal(self, bands: [Band], newcomer: Khz) -> Refusal? {
+  claim (result is :out_of_band) == not is_in_band(bands, newcomer)
+  claim if is_in_band(bands, newcomer) {
+    (result is :too_close)
+      == any carrier in @carriers { distance(carrier, newcomer) < @limits.spacing_khz }
+  }
+
+  // A grant keeps the site clean, and nothing is refused that would have.
+  claim if is_clean(@carriers, @limits) {
+    (result is none) == (is_in_band(bands, newcomer) and is_clean(@carriers + [newcomer], @limits))
+  }
+
   if not bands.any(band => band.low_khz <= newcomer <= band.high_khz) { return :out_of_band }
   conflicts = @conflicts(newcomer)
   if not conflicts.too_close.is_empty() { return :too_close }
   if not conflicts.hits.is_empty() { return :intermodulation }
+  proof if is_clean(@carriers, @limits) {
+    no_hits_means_phantom_free(@carriers + [newcomer], @limits.margin_khz)
+  }
+
   none
 }
 
+// ## Whether a whole site is clean
+
 // Returns a carrier that's in conflict with others, as one may be under tighter limits.
 pub fn Site.find_misfit(self) -> Khz? {
+  claim (result is none) == is_clean(@carriers, @limits)
+
   find_too_close(@carriers, @limits.spacing_khz) else find_victim(@carriers, @limits.margin_khz)
 }
 
 fn find_too_close(carriers: [Khz], spacing: Khz) -> Khz? {
+  claim (result is none) == is_spaced(carriers, spacing)
+
   for at, carrier in carriers {
     if carriers[..at].any(earlier => (carrier - earlier).abs() < spacing) { return carrier }
   }
@@ -118,15 +303,29 @@ fn Pair.sum(self) -> Int { @low + @high }
 // `a + b - c` lands near `victim` just when `a + b` is near `c + victim`. So once the pairs are in
 // order of their sums, the two halves of any hit are close together.
 fn find_victim(carriers: [Khz], margin: Margin) -> Khz? {
+  claim (result is none) == is_phantom_free(carriers, margin)
+
   pairs = pairs_by_sum(carriers)
   for at, lower in pairs {
-    for upper in pairs[at + 1..] {
+    invariant every i in 0..at {
+      every j in i + 1..pairs.size { not pairs_clash(pairs[i], pairs[j], margin) }
+    }
+
+    for next in at + 1..pairs.size {
+      invariant every j in at + 1..next { not pairs_clash(lower, pairs[j], margin) }
+
+      upper = pairs[next]
       if upper.sum() - lower.sum() > margin { break }
       if lower.can_hit(upper) { return upper.high }
       if upper.can_hit(lower) { return lower.high }
     }
   }
 
+  prove every p in pairs {
+    every q in pairs { not pairs_clash(p, q, margin) }
+  }
+
+  proof no_clash_means_phantom_free(carriers, pairs, margin)
   none
 }
 
@@ -136,13 +335,17 @@ fn Pair.can_hit(self, other: Pair) -> Bool {
 
 // Each carrier is paired with itself too.
 fn pairs_by_sum(carriers: [Khz]) -> List<Pair> {
-  var pairs = List<Pair>()
-  for low in carriers {
-    for high in carriers {
-      if low <= high { pairs.push(Pair { low, high }) }
-    }
+  claim every pair: Pair {
+    result.has(pair)
+      == (pair.low <= pair.high and carriers.has(pair.low) and carriers.has(pair.high))
   }
 
+  claim every j in 0..result.size {
+    every i in 0..j { result[i].sum() <= result[j].sum() }
+  }
+
+  var pairs =
+    carriers.flat_map(low => carriers.filter(high => low <= high).map(high => Pair { low, high }))
   pairs.sort_by_int(pair => pair.sum())
   pairs
 }

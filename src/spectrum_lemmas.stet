@@ -1,0 +1,55 @@
+// Terms and lemmas that only the proofs in spectrum.stet need.
+part of spectrum
+
+// The two parts by which the search finds a hit.
+spec fn chosen_parts(hit: Hit, newcomer: Khz) -> (Khz, Khz) {
+  if hit.low == newcomer { return (hit.high, hit.minus) }
+  if hit.high == newcomer { return (hit.low, hit.minus) }
+  (hit.low, hit.high)
+}
+
+spec fn pairs_clash(p: Pair, q: Pair, margin: Int) -> Bool {
+  mix_hits(p.low, p.high, q.low, q.high, margin) or mix_hits(q.low, q.high, p.low, p.high, margin)
+}
+
+proof fn no_clash_means_phantom_free(carriers: [Khz], pairs: [Pair], margin: Int) {
+  require every low in carriers {
+    every high in carriers { low > high or pairs.has(Pair { low, high }) }
+  }
+
+  require every p in pairs {
+    every q in pairs { not pairs_clash(p, q, margin) }
+  }
+
+  claim is_phantom_free(carriers, margin)
+
+  prove every a in carriers {
+    every b in carriers {
+      every c in carriers {
+        every victim in carriers { not mix_hits(a, b, c, victim, margin) }
+      }
+    }
+  } by {
+    prove pairs.has(Pair { low: min(a, b), high: max(a, b) })
+    prove pairs.has(Pair { low: min(c, victim), high: max(c, victim) })
+  }
+}
+
+proof fn no_hits_means_phantom_free(carriers: [Khz], margin: Int) {
+  require every hit: Hit { not is_hit_among(hit, carriers, margin) }
+  claim is_phantom_free(carriers, margin)
+
+  prove every a in carriers {
+    every b in carriers {
+      every c in carriers {
+        every victim in carriers { not mix_hits(a, b, c, victim, margin) }
+      }
+    }
+  } by {
+    prove not is_hit_among(
+      Hit { low: min(a, b), high: max(a, b), minus: c, victim },
+      carriers,
+      margin,
+    )
+  }
+}
