@@ -16,7 +16,43 @@ import ./blockers
 import ./claims
 import ./database
 import ./site
+import ./spectrum
 import ./stages
+
+// A claim is only saved if it's in one of the bands that the same transaction read for its stage.
+claim before claims.save_claim(_, engineer, khz) inside db.change {
+  last claims.load_bands(_, asker) returned approved
+    and asker.stage_id == engineer.stage_id
+    and spectrum.is_in_band(approved, khz)
+}
+
+// It keeps the site clean, as that transaction read it.
+claim before claims.save_claim(_, _, khz) inside db.change {
+  last site.load returned current
+    and if spectrum.is_clean(current.carriers, current.limits) {
+      spectrum.is_clean(current.carriers + [khz], current.limits)
+    }
+}
+
+// Limits are only saved if the carriers that the same transaction read keep to them.
+claim before site.save_limits(_, _, limits) inside db.change {
+  last site.load returned current and spectrum.is_clean(current.carriers, limits)
+}
+
+// Only these functions write. One that's added here mustn't add a claim or set the limits.
+claim never uses Db.write except [
+  accounts.add_account,
+  accounts.replace_token,
+  accounts.revoke_token,
+  stages.create_stage,
+  stages.assign,
+  stages.unassign,
+  bands.approve,
+  bands.withdraw,
+  site.save_limits,
+  claims.save_claim,
+  claims.release,
+]
 
 fn add_routes(edit router: http.Router<Text>) {
   accounts.add_routes(edit router)
