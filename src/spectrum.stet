@@ -145,13 +145,6 @@ fn hits_involving(on_air: [Khz], newcomer: Khz, margin: Margin) -> List<Hit> {
 
   var hits = List<Hit>()
   for i, one in on_air {
-    invariant every hit: Hit {
-      hits.has(hit)
-        == (is_hit_among(hit, on_air, margin)
-          and takes_part(newcomer, hit)
-          and on_air[..i].has(chosen_parts(hit, newcomer).0))
-    }
-
     for j, other in on_air {
       invariant every hit: Hit {
         (first, second) = chosen_parts(hit, newcomer)
@@ -242,10 +235,6 @@ pub proof fn releasing_blockers_frees(
 
   claim is_clean(kept + [newcomer], site.limits)
 
-  prove every hit: Hit {
-    if is_hit_among(hit, kept + [newcomer], site.limits.margin_khz) { conflicts.hits.has(hit) }
-  }
-
   no_hits_means_phantom_free(kept + [newcomer], site.limits.margin_khz)
 }
 
@@ -319,10 +308,6 @@ fn find_victim(carriers: [Khz], margin: Margin) -> Khz? {
       if lower.can_hit(upper) { return upper.high }
       if upper.can_hit(lower) { return lower.high }
     }
-  }
-
-  prove every p in pairs {
-    every q in pairs { not pairs_clash(p, q, margin) }
   }
 
   proof no_clash_means_phantom_free(carriers, pairs, margin)

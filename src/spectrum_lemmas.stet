@@ -22,17 +22,6 @@ proof fn no_clash_means_phantom_free(carriers: [Khz], pairs: [Pair], margin: Int
   }
 
   claim is_phantom_free(carriers, margin)
-
-  prove every a in carriers {
-    every b in carriers {
-      every c in carriers {
-        every victim in carriers { not mix_hits(a, b, c, victim, margin) }
-      }
-    }
-  } by {
-    prove pairs.has(Pair { low: min(a, b), high: max(a, b) })
-    prove pairs.has(Pair { low: min(c, victim), high: max(c, victim) })
-  }
 }
 
 proof fn no_hits_means_phantom_free(carriers: [Khz], margin: Int) {
