@@ -1,4 +1,5 @@
 // Coordinators add the accounts of engineers and other coordinators, and hand out their tokens.
+import error
 import json { Json }
 import sql { Row }
 import server/auth
@@ -39,8 +40,16 @@ fn add_account(coordinator: Coordinator, edit tx: Tx, new: NewAccount) -> Create
     """)))
 }
 
+// The admin signs in by a setting, which no request can end.
+fn check_token_is_stored(id: Int) {
+  if id == access.admin_id {
+    fail error.conflict("the admin's token is the setting ADMIN_TOKEN", code: "token_is_a_setting")
+  }
+}
+
 // The account's last token stops working.
 fn replace_token(coordinator: Coordinator, edit tx: Tx, id: Int) -> http.Response {
+  check_token_is_stored(id)
   token = auth.new_token()
   accounts = access.all_accounts(coordinator)
   tx.must_change("update {accounts} set token_hash = {token.hash} where id = {id}")
@@ -48,5 +57,6 @@ fn replace_token(coordinator: Coordinator, edit tx: Tx, id: Int) -> http.Respons
 }
 
 fn revoke_token(coordinator: Coordinator, edit tx: Tx, id: Int) {
+  check_token_is_stored(id)
   tx.must_change("update {access.all_accounts(coordinator)} set token_hash = null where id = {id}")
 }

@@ -48,3 +48,10 @@ test "a token stops working when a coordinator replaces or revokes it" {
     expect admin().post("/accounts/99/token", "").status() == 404
   })
 }
+
+test "the admin's token can't be replaced or revoked by a request" {
+  with_server(() => {
+    expect admin().post("/accounts/1/token", "").text_at("code") == "token_is_a_setting"
+    expect admin().delete("/accounts/1/token").text_at("code") == "token_is_a_setting"
+  })
+}
