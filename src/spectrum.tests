@@ -1,4 +1,4 @@
-import ./model { model_is_clean }
+import ./model { model_conflicts, model_is_clean }
 
 const anywhere: List<Band> = [Band { low_khz: 1, high_khz: 100_000_000 }]
 
@@ -88,4 +88,9 @@ test "a site has a misfit just when the model finds a conflict" (
   site = Site { limits: Limits { spacing_khz: spacing, margin_khz: margin - 1 }, carriers }
   expect (site.find_misfit() is none)
     == model_is_clean(carriers.map(khz => Int(khz)), spacing, margin - 1)
+
+  if site.find_misfit() is some(misfit) {
+    conflicts = model_conflicts(carriers.map(khz => Int(khz)), spacing, margin - 1)
+    expect conflicts.any(parts => parts.has(misfit))
+  }
 }
