@@ -23,3 +23,20 @@
 6. A coordinator who asks what blocks a frequency is told of every claim in the way, and no others.
 7. Only a stage's own engineers claim for it, no other engineer releases its claims, and only
    coordinators change the bands and the rules.
+
+## Other rules that a user would notice
+- The spacing and the margin are the same for the whole site.
+- Two carriers may be exactly the spacing apart. A phantom that's exactly the margin away is a
+  conflict, so a margin of 0 still refuses a direct hit.
+- A band includes both of its edges, and only the carrier has to be inside it. Bands may overlap,
+  on one stage or across stages.
+- A claim lasts until it's released. It's then deleted, so there's no history.
+- A claim belongs to its stage. It stays active if its engineer leaves the stage or loses their
+  token, since the microphone may still be on.
+- A coordinator may release any claim, but can't make one.
+- A refusal tells an engineer which rule failed, and not whose claims are in the way.
+- A frequency that's in use is blocked by its holder alone. Blockers take no account of bands.
+- A site holds at most 500 active claims, which is the exception to rule 5.
+- Stage names are unique, and a name has up to 100 characters. Stages and accounts can't be renamed
+  or deleted, and an account's role is fixed.
+- The admin's token can only be changed by its setting.
