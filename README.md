@@ -49,9 +49,9 @@ Frequencies are whole kilohertz, from 1 to 100,000,000. Each route takes a beare
 | `DELETE /claims/:id` | its stage's engineers, coordinator | Releases it |
 | `GET /blockers?frequency_khz=` | coordinator | Lists the claims in the way, with their stages and engineers, and the reasons |
 
-A list is `{items, next}`: pass `next` as `?after=` for the following page. An error is
-`{error, code}`. To retry a write safely, send it with an `Idempotency-Key` header. `GET /healthz`
-needs no token.
+A list is `{items, next}`: pass `next` as `?after=` for the following page. An error is `{error}`,
+with a `code` too where the table names one. To retry a write safely, send it with an
+`Idempotency-Key` header. `GET /healthz` needs no token.
 
 ## What's proved
 These hold for all frequencies and limits, in any call that returns.
