@@ -76,5 +76,19 @@ pub Migrations is db.Schema {
         """,
       message: "An active claim needs that band. Release the claim first.",
     ),
+
+    // The handlers refuse what would break the rules below, and say why. So these have no message:
+    // a request that breaks one has met a bug, and gets 500.
+    db_rules.always(
+      "claims_keep_spacing",
+      "limits",
+      """
+        not exists (select 1
+          from (select frequency_khz - lag(frequency_khz) over (order by frequency_khz) as khz
+            from claim) gap
+          where gap.khz < limits.spacing_khz)
+        """,
+    ),
+    db_rules.on_delete("limits_are_kept", "limits", "false"),
   ]
 }

@@ -1,0 +1,74 @@
+// These go round the handlers, as a faulty route or another program would, and write to the tables
+// themselves.
+import fake_net
+import server/db { Schema, Tx }
+import server/test_db
+
+with fake_net.Network = test_db.network(),
+  Net = fake_net.FakeNet {},
+  test_db.TestDb = test_db.new(Migrations.steps)
+
+type Write = add_stage | add_claim(Int) | set_limits(spacing: Int, margin: Int) | delete_limits
+
+fn send(edit tx: Tx, write: Write) {
+  match write {
+    :add_stage => {
+      tx.execute("insert into stage (name) values ('Main')")
+      tx.execute("insert into account (name, role) values ('ann', 'engineer')")
+      tx.execute("insert into assignment (stage_id, engineer_id) values (1, 2)")
+      tx.execute("insert into band (stage_id, low_khz, high_khz) values (1, 1, 700000)")
+    }
+    :add_claim(khz) =>
+      tx.execute("insert into claim (stage_id, engineer_id, frequency_khz) values (1, 2, {khz})")
+    :set_limits(spacing, margin) =>
+      tx.execute("update limits set spacing_khz = {spacing}, margin_khz = {margin}")
+    :delete_limits => tx.execute("delete from limits")
+  }
+}
+
+// Sends the writes in one transaction. Returns "saved", or the name of the rule that refused it.
+// It's at read committed, as psql would be, so serializable transactions are no help to the rules.
+fn commit(writes: [Write]) -> Text {
+  test_db.connect(db.all_read_committed(), connection => {
+    with db.Pool = db.new_pool(), db.Db = connection {
+      db.transaction(tx => for write in writes { send(edit tx, write) }) catch e {
+        return "{e.detail()}".trim_prefix("it broke the rule ")
+      }
+    }
+
+    "saved"
+  })
+}
+
+// The limits are at first a spacing of 300 and a margin of 100.
+fn set_up(carriers: [Int]) {
+  expect commit([Write.add_stage] + carriers.map(khz => Write.add_claim(khz))) == "saved"
+}
+
+test "the database refuses a claim that's too close, on either side" {
+  set_up([500_000])
+  expect commit([:add_claim(499_701)]) == "claims_keep_spacing"
+  expect commit([:add_claim(500_299)]) == "claims_keep_spacing"
+  expect commit([:add_claim(each(499_700, 500_300))]) == "saved"
+}
+
+test "the database refuses two claims in one transaction that are too close to each other" {
+  set_up([])
+  expect commit([:add_claim(500_000), :add_claim(500_299)]) == "claims_keep_spacing"
+}
+
+test "the database refuses a spacing that the claims don't keep" {
+  set_up([500_000, 501_000])
+  expect commit([:set_limits(1001, 100)]) == "claims_keep_spacing"
+  expect commit([:set_limits(1000, 100)]) == "saved"
+}
+
+test "the database refuses to lose the limits, without which any claim would pass" {
+  expect commit([:delete_limits]) == "limits_are_kept"
+}
+
+test "the database refuses a claim outside its stage's bands" {
+  set_up([700_000])
+  expect commit([:add_claim(701_000)])
+    == "An active claim needs that band. Release the claim first."
+}
