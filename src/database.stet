@@ -90,5 +90,34 @@ pub Migrations is db.Schema {
         """,
     ),
     db_rules.on_delete("limits_are_kept", "limits", "false"),
+
+    // A phantom lands within the margin of a carrier just when two pairs of carriers have sums that
+    // close, and share no carrier. One of the pairs may be a carrier taken twice, but not both.
+    //
+    // Here the newcomer and `a` are one pair, and `pair` is each of the others, with c ≤ b. The
+    // `when` is only for speed. It cuts the sums into slots as wide as the margin, and skips a pair
+    // unless it's in or next to the slot of one of the newcomer's.
+    db_rules.on_insert(
+      "new_claim_makes_no_hit",
+      "claim",
+      """
+        (select not exists (select 1
+          from (select frequency_khz as b,
+              unnest(array_agg(frequency_khz) over (order by frequency_khz)) as c
+            from claim where frequency_khz <> new.frequency_khz) pair
+          where case
+            when (pair.b + pair.c) / (limits.margin_khz + 1) in (
+              select (new.frequency_khz + a.frequency_khz) / (limits.margin_khz + 1) + next.step
+              from claim a, (values (-1), (0), (1)) next (step))
+            then exists (select 1 from claim a
+              where a.frequency_khz between pair.b + pair.c - new.frequency_khz - limits.margin_khz
+                  and pair.b + pair.c - new.frequency_khz + limits.margin_khz
+                and a.frequency_khz not in (pair.b, pair.c)
+                and (a.frequency_khz <> new.frequency_khz or pair.b <> pair.c))
+            end)
+        from limits)
+        """,
+    ),
+    db_rules.on_update("claim_is_never_retuned", "claim", "new.frequency_khz = old.frequency_khz"),
   ]
 }

@@ -3,12 +3,18 @@
 import fake_net
 import server/db { Schema, Tx }
 import server/test_db
+import ./model { model_is_clean }
 
 with fake_net.Network = test_db.network(),
   Net = fake_net.FakeNet {},
   test_db.TestDb = test_db.new(Migrations.steps)
 
-type Write = add_stage | add_claim(Int) | set_limits(spacing: Int, margin: Int) | delete_limits
+type Write =
+  | add_stage
+  | add_claim(Int)
+  | retune(from: Int, to: Int)
+  | set_limits(spacing: Int, margin: Int)
+  | delete_limits
 
 fn send(edit tx: Tx, write: Write) {
   match write {
@@ -20,6 +26,8 @@ fn send(edit tx: Tx, write: Write) {
     }
     :add_claim(khz) =>
       tx.execute("insert into claim (stage_id, engineer_id, frequency_khz) values (1, 2, {khz})")
+    :retune(from, to) =>
+      tx.execute("update claim set frequency_khz = {to} where frequency_khz = {from}")
     :set_limits(spacing, margin) =>
       tx.execute("update limits set spacing_khz = {spacing}, margin_khz = {margin}")
     :delete_limits => tx.execute("delete from limits")
@@ -71,4 +79,47 @@ test "the database refuses a claim outside its stage's bands" {
   set_up([700_000])
   expect commit([:add_claim(701_000)])
     == "An active claim needs that band. Release the claim first."
+}
+
+test "the database refuses a claim that's the victim or the cause of a phantom" {
+  set_up([500_000, 502_000, 510_000])
+
+  // These are within the margin of 2 × 502 − 500, of 502 + 510 − 500, and of where twice the
+  // newcomer minus 500 is 502.
+  for khz in [503_900, 504_100, 511_900, 512_100, 500_950, 501_050] {
+    expect commit([:add_claim(khz)]) == "new_claim_makes_no_hit"
+  }
+
+  expect commit([:add_claim(each(503_899, 504_101, 511_899, 512_101, 500_949, 501_051))]) == "saved"
+}
+
+test "the database refuses two claims in one transaction that only make a phantom together" {
+  set_up([500_000])
+  expect commit([:add_claim(501_000), :add_claim(502_000)]) == "new_claim_makes_no_hit"
+}
+
+test "the database refuses to retune a claim, which would skip the check of a new one" {
+  set_up([500_000, 501_000, 510_000])
+  expect commit([:retune(510_000, 502_000)]) == "claim_is_never_retuned"
+}
+
+// These are narrow, so that near misses and ties are common. The margin may exceed the spacing.
+type Crowded = Int where 1 <= it <= 60
+type Small = Int where 0 <= it <= 4
+type Wanted = List<Crowded> where it.size <= 16
+
+test "the database saves a claim just when the model finds the site clean with it" (
+  wanted: Wanted,
+  gap: Small,
+  margin: Small,
+) {
+  set_time_limit(120s)
+  spacing = gap + 1
+  expect commit([:add_stage, :set_limits(spacing, margin)]) == "saved"
+  var active = List<Int>()
+  for khz in wanted {
+    is_saved = commit([:add_claim(khz)]) == "saved"
+    expect is_saved == model_is_clean(active + [khz], spacing, margin)
+    if is_saved { active.push(khz) }
+  }
 }
