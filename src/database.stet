@@ -119,5 +119,31 @@ pub Migrations is db.Schema {
         """,
     ),
     db_rules.on_update("claim_is_never_retuned", "claim", "new.frequency_khz = old.frequency_khz"),
+
+    // For a new margin, any two pairs may clash. The `when` is again only for speed: the pair with
+    // the lower sum has to be within the margin of the next sum.
+    db_rules.on_update(
+      "new_margin_makes_no_hit",
+      "limits",
+      """
+        not exists (select 1
+          from (select a.frequency_khz as a, b.frequency_khz as b,
+              lead(a.frequency_khz + b.frequency_khz)
+                over (order by a.frequency_khz + b.frequency_khz) as next_sum
+            from claim a, claim b where a.frequency_khz <= b.frequency_khz) pair
+          where case
+            when pair.next_sum <= pair.a + pair.b + new.margin_khz
+            then exists (select 1 from claim c, claim d
+              where d.frequency_khz between pair.a + pair.b - c.frequency_khz - new.margin_khz
+                  and pair.a + pair.b - c.frequency_khz + new.margin_khz
+                and c.frequency_khz not in (pair.a, pair.b)
+                and d.frequency_khz not in (pair.a, pair.b)
+                and (pair.a <> pair.b or c.frequency_khz <> d.frequency_khz))
+            end)
+        """,
+    ),
+
+    // This sets off the rule above, so that it has seen the claims that are older than it.
+    db.step("check_earlier_claims", "update limits set margin_khz = margin_khz"),
   ]
 }

@@ -1,6 +1,7 @@
 // These go round the handlers, as a faulty route or another program would, and write to the tables
 // themselves.
 import fake_net
+import tasks
 import server/db { Schema, Tx }
 import server/test_db
 import ./model { model_is_clean }
@@ -103,6 +104,24 @@ test "the database refuses to retune a claim, which would skip the check of a ne
   expect commit([:retune(510_000, 502_000)]) == "claim_is_never_retuned"
 }
 
+test "the database refuses a margin that a phantom is already within" {
+  set_up(each([500_000, 501_000, 502_200], [500_000, 501_000, 510_000, 511_200]))
+  expect commit([:set_limits(300, 200)]) == "new_margin_makes_no_hit"
+  expect commit([:set_limits(300, 199)]) == "saved"
+}
+
+// Each write is fine until the other has been saved.
+test "of two transactions at once that conflict, the database saves just one" {
+  set_time_limit(120s)
+  set_up([500_000, 501_000])
+  rival: Write = each(:add_claim(502_400), :add_claim(504_400), :set_limits(300, 200))
+  outcomes = simulate(only: [], () => {
+    tasks.map([Write.add_claim(502_200), rival], write => commit([write]))
+  })
+
+  expect outcomes.count(outcome => outcome == "saved") == 1
+}
+
 // These are narrow, so that near misses and ties are common. The margin may exceed the spacing.
 type Crowded = Int where 1 <= it <= 60
 type Small = Int where 0 <= it <= 4
@@ -121,5 +140,26 @@ test "the database saves a claim just when the model finds the site clean with i
     is_saved = commit([:add_claim(khz)]) == "saved"
     expect is_saved == model_is_clean(active + [khz], spacing, margin)
     if is_saved { active.push(khz) }
+  }
+}
+
+test "the database saves a margin just when the model finds the site clean under it" (
+  wanted: Wanted,
+) {
+  set_time_limit(120s)
+  var active = List<Int>()
+  for khz in wanted.map(step => step * step) {
+    if model_is_clean(active + [khz], 1, 0) { active.push(khz) }
+  }
+
+  expect commit([:set_limits(1, 0)]) == "saved"
+  set_up(active)
+
+  // This is the widest margin that the site has room for, or else one that's wider than the site.
+  var widest = 0
+  while widest < 8000 and model_is_clean(active, 1, widest + 1) { widest += 1 }
+  expect commit([:set_limits(1, widest)]) == "saved"
+  for margin in [widest + 1, widest + 7, 8000] {
+    expect (commit([:set_limits(1, margin)]) == "saved") == model_is_clean(active, 1, margin)
   }
 }

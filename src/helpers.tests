@@ -8,14 +8,10 @@ import ./database
 import ./main as server
 
 const admin_token: Str = "the admin's token for tests"
+pub const admin_setting: Text = "ADMIN_TOKEN={admin_token}"
 
 pub fn with_server(scene: fn()) {
-  test_db.run(
-    server.main,
-    database.Migrations.steps,
-    settings: ["ADMIN_TOKEN={admin_token}"],
-    scene,
-  )
+  test_db.run(server.main, database.Migrations.steps, settings: [admin_setting], scene)
 }
 
 pub fn with_token(name: Str, token: Str) -> TestClient {
