@@ -146,6 +146,8 @@ pub fn limits() -> sql.Rows<SiteLimits> { SiteLimits.rows().read_only() }
 pub fn limits_to_set(_: Coordinator) -> sql.Writable<SiteLimits, sql.Everyone> { SiteLimits.rows() }
 
 // ## Claims
+// main.stet says who may call each function that returns claims or limits to write. If you add
+// one, add it there too.
 
 pub type Claims {}
 
@@ -166,8 +168,16 @@ pub fn stage_claims(engineer: StageEngineer) -> sql.Writable<Claims, sql.Everyon
 }
 
 // The claims that a caller may see and release.
-pub fn managed_claims(user: MaybeStaff<Text>) -> sql.Writable<Claims, sql.Everyone> {
+fn managed_claims(user: MaybeStaff<Text>) -> sql.Writable<Claims, sql.Everyone> {
   Claims.rows().where("stage_id in (select stage.id from {visible_stages(user)})")
+}
+
+pub fn visible_claims(user: MaybeStaff<Text>) -> sql.Rows<Claims> {
+  managed_claims(user).read_only()
+}
+
+pub fn releasable_claims(user: MaybeStaff<Text>) -> sql.Writable<Claims, sql.Everyone> {
+  managed_claims(user)
 }
 
 // A check needs every stage's frequencies, whoever is asking, but not whose they are.

@@ -34,7 +34,7 @@ data Claim is Json, Row {
 data Filter is http.Query { stage_id: Int? = none }
 
 fn list_claims(user: MaybeStaff<Text>, filter: Filter, paging: Paging) -> Page<Claim> {
-  var rows = access.managed_claims(user).read_only()
+  var rows = access.visible_claims(user)
   if filter.stage_id is some(stage_id) { rows = rows.where("stage_id = {stage_id}") }
   db.page<Claim>(rows, "frequency_khz", paging.page())
 }
@@ -77,5 +77,5 @@ fn refused(refusal: Refusal) -> error.Error {
 
 // Another stage's claim gets 404, as if it didn't exist.
 fn release(user: MaybeStaff<Text>, edit tx: Tx, id: Int) {
-  tx.must_change("delete from {access.managed_claims(user)} where id = {id}")
+  tx.must_change("delete from {access.releasable_claims(user)} where id = {id}")
 }

@@ -39,7 +39,21 @@ claim before site.save_limits(_, _, limits) inside db.change {
   last site.load returned current and spectrum.is_clean(current.carriers, limits)
 }
 
-// Only these functions write. One that's added here mustn't add a claim or set the limits.
+// What was read isn't stale, so two saves can't both rely on one read. A transaction adds claims or
+// sets the limits, but not both, and it reads the site again between one claim and the next.
+claim before claims.save_claim inside db.change {
+  site.save_limits never called and after claims.save_claim returned _ { site.load returned _ }
+}
+
+claim before site.save_limits inside db.change { claims.save_claim never called }
+
+// Of the functions that write, no others can get a table in which to change the claims or the
+// limits.
+claim never uses access.stage_claims except [claims.save_claim]
+claim never uses access.releasable_claims except [claims.release]
+claim never uses access.limits_to_set except [site.save_limits]
+
+// Only these functions write.
 claim never uses Db.write except [
   accounts.add_account,
   accounts.replace_token,
