@@ -22,7 +22,8 @@
 5. A claim that breaks none of those rules is granted.
 6. A coordinator who asks what blocks a frequency is told of every claim in the way, and no others.
 7. Only a stage's own engineers claim for it, no other engineer releases its claims, and only
-   coordinators change the bands and the rules.
+   coordinators change the bands and the rules. Once an engineer's removal from a stage has been
+   answered, no claim or release of theirs is saved for it, even one that was already under way.
 
 ## Other rules that a user would notice
 - The spacing and the margin are the same for the whole site.

@@ -53,10 +53,11 @@ pub StageEngineer is verbs.Caller<Text> {
   checks = ["works the stage"]
 
   fn admit(take by: SignedIn<Text>, given: OnStage, edit tx: Tx) -> StageEngineer {
-    id = tx.one<Int>(
-      "select engineer_id from {assignments_of(by)} where stage_id = {given.stage_id}"
-    ) else fail error.forbidden("you aren't one of that stage's engineers")
-    StageEngineer { id, stage_id: given.stage_id }
+    if not hold_stages(edit tx, by).has(given.stage_id) {
+      fail error.forbidden("you aren't one of that stage's engineers")
+    }
+
+    StageEngineer { id: account_id(by), stage_id: given.stage_id }
   }
 }
 
@@ -98,8 +99,15 @@ pub Stages is row_ids.Table {
 pub type Assignments {}
 Assignments is tables.Shared { name = "assignment" }
 
-fn assignments_of(user: SignedIn<Text>) -> sql.Rows<Assignments> {
-  Assignments.rows().where("engineer_id = {account_id(user)}").read_only()
+fn assignments_of(user: SignedIn<Text>) -> sql.Writable<Assignments, sql.Everyone> {
+  Assignments.rows().where("engineer_id = {account_id(user)}")
+}
+
+// Returns the stages that a caller works, and makes their removal from one wait for the commit.
+// Serializable alone would let a write that had started be saved after the removal was answered.
+// With a shared lock, an engineer's overlapping requests could keep their removal waiting.
+fn hold_stages(edit tx: Tx, user: SignedIn<Text>) -> List<Int> {
+  tx.all<Int>("select stage_id from {assignments_of(user)} order by stage_id for update")
 }
 
 pub fn all_stages(_: Coordinator) -> sql.Writable<Stages, sql.Everyone> { Stages.rows() }
@@ -176,7 +184,11 @@ pub fn visible_claims(user: MaybeStaff<Text>) -> sql.Rows<Claims> {
   managed_claims(user).read_only()
 }
 
-pub fn releasable_claims(user: MaybeStaff<Text>) -> sql.Writable<Claims, sql.Everyone> {
+pub fn releasable_claims(
+  edit tx: Tx,
+  user: MaybeStaff<Text>,
+) -> sql.Writable<Claims, sql.Everyone> {
+  _ = hold_stages(edit tx, user.caller)
   managed_claims(user)
 }
 

@@ -77,5 +77,6 @@ fn refused(refusal: Refusal) -> error.Error {
 
 // Another stage's claim gets 404, as if it didn't exist.
 fn release(user: MaybeStaff<Text>, edit tx: Tx, id: Int) {
-  tx.must_change("delete from {access.releasable_claims(user)} where id = {id}")
+  claims = access.releasable_claims(edit tx, user)
+  tx.must_change("delete from {claims} where id = {id}")
 }

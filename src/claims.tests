@@ -1,5 +1,7 @@
 import tasks
-import server/scenarios { kill, start }
+import server/db
+import server/scenarios { kill, start, wait }
+import server/test_db
 import ./helpers { Desk, add_band, add_desk, add_engineer, admin, put_limits, with_server }
 
 with scenarios
@@ -126,5 +128,79 @@ test "a retry gets its grant even if a reply is lost, but not once that's been r
     expect admin().delete("/claims/{id}").status() == 204
     expect retrying.ask(500_000).status() == 409
     expect admin().get("/claims").int_at("items.size") == 0
+  })
+}
+
+// ## Races with an engineer's removal
+
+// Ann has claim 1, and either adds another or releases it.
+type Act = claim | release
+
+fn Act.send(self, ann: Desk) -> Int {
+  match self {
+    :claim => ann.ask(510_000).status()
+    :release => ann.client.delete("/claims/1").status()
+  }
+}
+
+fn count_claims() -> Int { admin().get("/claims").int_at("items.size") }
+
+// Returns how many claims the coordinator sees as soon as Ann is gone.
+fn remove_and_look(ann: Desk) -> Int {
+  expect admin().delete("/stages/{ann.stage_id}/engineers/{ann.id}").status() == 204
+  count_claims()
+}
+
+// Either Ann came first and the coordinator saw it, or she was refused. Nothing changes later.
+fn expect_in_order(act: Act, status: Int, seen: Int) {
+  match act {
+    :claim => expect (status, seen) is (201, 2) | (403, 1)
+    :release => expect (status, seen) is (204, 0) | (404, 1)
+  }
+
+  expect count_claims() == seen
+}
+
+test "a claim or a release that races the engineer's removal comes before it, or is refused" {
+  set_time_limit(120s)
+  act = each(Act.all)
+  with_server(() => {
+    ann = add_desk("ann")
+    expect ann.outcome(500_000) == "granted"
+    (status, seen) =
+      simulate(only: [], () => tasks.all(() => act.send(ann), () => remove_and_look(ann)))
+    expect_in_order(act, status, seen)
+  })
+}
+
+// Holds up every write to the claims for a second, as a busy database might.
+fn stall_writes() {
+  with db.Pool = db.new_pool(), db.Db = test_db.of_scene() {
+    db.transaction_no_retry(tx => {
+      tx.execute("lock table claim in exclusive mode")
+      _ = tx.one<Int>("select 1")  // This sends the lock, which was only queued.
+      wait(1s)
+    })
+  }
+}
+
+test "a claim or a release that's held up doesn't land after the engineer's removal is answered" {
+  act = each(Act.all)
+  with_server(() => {
+    ann = add_desk("ann")
+    expect ann.outcome(500_000) == "granted"
+    (_, status, seen) = tasks.all(
+      stall_writes,
+      () => {
+        wait(200ms)
+        act.send(ann)
+      },
+      () => {
+        wait(400ms)
+        remove_and_look(ann)
+      },
+    )
+
+    expect_in_order(act, status, seen)
   })
 }

@@ -1,6 +1,7 @@
 #!/usr/bin/env python3
 """Runs two copies of the built server on one database. Engineers race for frequencies through
-both, and then fill the site to its quota, where each route does the most work that it can."""
+both, and against their own removal. They then fill the site to its quota, where each route does the
+most work that it can."""
 import contextlib
 import http.client
 import itertools
@@ -84,6 +85,34 @@ def race(desks):
             admin("DELETE", f"/claims/{each['id']}")
 
 
+def remove_while_busy(name):
+    """An engineer claims and releases from eight threads, until they're removed from their stage."""
+    stage, token = add_desk(name)
+    engineer = call(token, "GET", "/me")[1]["id"]
+
+    def work(turn):
+        wanted = {"frequency_khz": 500_000 + 1000 * 3**turn}
+        deadline = time.monotonic() + 60
+        while time.monotonic() < deadline:
+            status, reply = call(token, "POST", f"/stages/{stage}/claims", wanted, turn % 2)
+            if status == 403:
+                return
+            assert status == 201, (status, reply)
+            status, reply = call(token, "DELETE", f"/claims/{reply['id']}", copy=turn % 2)
+            assert status in (204, 404), (status, reply)
+        raise TimeoutError("the engineer was never removed")
+
+    with ThreadPoolExecutor(8) as pool:
+        workers = pool.map(work, range(8))
+        time.sleep(0.1)
+        admin("DELETE", f"/stages/{stage}/engineers/{engineer}")
+        seen = admin("GET", "/claims")["items"]
+        list(workers)
+    assert admin("GET", "/claims")["items"] == seen
+    for each in seen:
+        admin("DELETE", f"/claims/{each['id']}")
+
+
 @contextlib.contextmanager
 def timed(what):
     start = time.monotonic()
@@ -125,6 +154,9 @@ def main():
         desks = [add_desk(f"stage {n}") for n in range(32)]
         with timed("ten races of 32 engineers"):
             race(desks)
+        with timed("ten removals of a busy engineer"):
+            for n in range(10):
+                remove_while_busy(f"busy stage {n}")
         fill(desks)
 
 
