@@ -145,5 +145,15 @@ pub Migrations is db.Schema {
 
     // This sets off the rule above, so that it has seen the claims that are older than it.
     db.step("check_earlier_claims", "update limits set margin_khz = margin_khz"),
+
+    // This is only about a new claim, since one stays active when its engineer leaves the stage.
+    db_rules.on_insert(
+      "new_claim_is_by_crew",
+      "claim",
+      """
+        exists (select 1 from assignment
+          where assignment.stage_id = new.stage_id and assignment.engineer_id = new.engineer_id)
+        """,
+    ),
   ]
 }

@@ -16,6 +16,7 @@ type Write =
   | retune(from: Int, to: Int)
   | set_limits(spacing: Int, margin: Int)
   | delete_limits
+  | move_engineer
 
 fn send(edit tx: Tx, write: Write) {
   match write {
@@ -32,6 +33,11 @@ fn send(edit tx: Tx, write: Write) {
     :set_limits(spacing, margin) =>
       tx.execute("update limits set spacing_khz = {spacing}, margin_khz = {margin}")
     :delete_limits => tx.execute("delete from limits")
+    :move_engineer => {
+      tx.execute("insert into stage (name) values ('Tent')")
+      tx.execute("update assignment set stage_id = 2")
+      tx.execute("insert into assignment (stage_id, engineer_id) values (1, 1)")  // a successor
+    }
   }
 }
 
@@ -80,6 +86,12 @@ test "the database refuses a claim outside its stage's bands" {
   set_up([700_000])
   expect commit([:add_claim(701_000)])
     == "An active claim needs that band. Release the claim first."
+}
+
+test "the database keeps an engineer's claim when they leave its stage, and refuses a new one" {
+  set_up([500_000])
+  expect commit([:move_engineer]) == "saved"
+  expect commit([:add_claim(510_000)]) == "new_claim_is_by_crew"
 }
 
 test "the database refuses a claim that's the victim or the cause of a phantom" {
