@@ -6,7 +6,7 @@ import server/http
 import server/verbs { Verbs }
 import ./access { Coordinator }
 import ./site
-import ./spectrum { Hit, Khz }
+import ./spectrum { Hit, Khz, Site, has_no_repeats }
 
 pub fn add_routes(edit router: http.Router<Text>) { router.query("GET /blockers", show_blockers) }
 
@@ -36,10 +36,47 @@ fn phantom_of(hit: Hit) -> Phantom {
 data Report is Json { blockers: List<Holder>, too_close_khz: List<Khz>, phantoms: List<Phantom> }
 
 fn show_blockers(coordinator: Coordinator, edit tx: Tx, wanted: Wanted) -> Report {
-  conflicts = site.load(edit tx).conflicts(wanted.frequency_khz)
+  claim if succeeds {
+    last site.load returned current
+      and last load_holders returned holders
+      and result == report_on(current, holders, wanted.frequency_khz)
+  }
+
+  current = site.load(edit tx)
+  report_on(current, load_holders(edit tx, coordinator), wanted.frequency_khz)
+}
+
+// Reads a phantom back as a coordinator would.
+spec fn is_true_reason(shown: Phantom, current: Site, wanted: Khz) -> Bool {
+  (low, high, minus) = (shown.added_khz[0], shown.added_khz[1], shown.subtracted_khz)
+  shown.phantom_khz == low + high - minus
+    and spectrum.brings_hit(current, wanted, Hit { low, high, minus, victim: shown.victim_khz })
+}
+
+fn report_on(current: Site, holders: [Holder], wanted: Khz) -> Report {
+  // It has every claim that's in the way and every reason, and no others.
+  claim every holder: Holder {
+    result.blockers.has(holder)
+      == (holders.has(holder) and spectrum.is_in_the_way(current, wanted, holder.frequency_khz))
+  }
+
+  claim every khz: Khz {
+    result.too_close_khz.has(khz) == spectrum.crowds(current, wanted, khz)
+  }
+
+  claim every shown: Phantom {
+    result.phantoms.has(shown) == is_true_reason(shown, current, wanted)
+  }
+
+  // It shows each of them once.
+  claim if has_no_repeats(holders) { has_no_repeats(result.blockers) }
+  claim if has_no_repeats(current.carriers) {
+    has_no_repeats(result.too_close_khz) and has_no_repeats(result.phantoms)
+  }
+
+  conflicts = current.conflicts(wanted)
   Report {
-    blockers: load_holders(edit tx, coordinator)
-      .filter(holder => conflicts.involves(holder.frequency_khz)),
+    blockers: holders.filter(holder => conflicts.involves(holder.frequency_khz)),
     too_close_khz: conflicts.too_close,
     phantoms: conflicts.hits.map(phantom_of),
   }

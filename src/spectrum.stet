@@ -114,16 +114,33 @@ spec fn takes_part(carrier: Khz, hit: Hit) -> Bool {
   hit.low == carrier or hit.high == carrier or hit.minus == carrier or hit.victim == carrier
 }
 
+pub spec fn crowds(site: Site, newcomer: Khz, carrier: Khz) -> Bool {
+  site.carriers.has(carrier) and distance(carrier, newcomer) < site.limits.spacing_khz
+}
+
+// The newcomer would cause or suffer this hit.
+pub spec fn brings_hit(site: Site, newcomer: Khz, hit: Hit) -> Bool {
+  is_hit_among(hit, site.carriers + [newcomer], site.limits.margin_khz)
+    and takes_part(newcomer, hit)
+}
+
+pub spec fn is_in_the_way(site: Site, newcomer: Khz, carrier: Khz) -> Bool {
+  crowds(site, newcomer, carrier)
+    or any hit: Hit { brings_hit(site, newcomer, hit) and takes_part(carrier, hit) }
+}
+
+pub spec fn has_no_repeats<T: Exact>(items: [T]) -> Bool { items.all_distinct(item => item) }
+
 pub fn Site.conflicts(self, newcomer: Khz) -> Conflicts {
   claim every carrier: Khz {
-    result.too_close.has(carrier)
-      == (@carriers.has(carrier) and distance(carrier, newcomer) < @limits.spacing_khz)
+    result.too_close.has(carrier) == crowds(self, newcomer, carrier)
   }
 
-  claim every hit: Hit {
-    result.hits.has(hit)
-      == (is_hit_among(hit, @carriers + [newcomer], @limits.margin_khz)
-        and takes_part(newcomer, hit))
+  claim every hit: Hit { result.hits.has(hit) == brings_hit(self, newcomer, hit) }
+
+  // No reason is given twice.
+  claim if has_no_repeats(@carriers) {
+    has_no_repeats(result.too_close) and has_no_repeats(result.hits)
   }
 
   var on_air = copy @carriers
@@ -143,6 +160,8 @@ fn hits_involving(on_air: [Khz], newcomer: Khz, margin: Margin) -> List<Hit> {
     result.has(hit) == (is_hit_among(hit, on_air, margin) and takes_part(newcomer, hit))
   }
 
+  claim if has_no_repeats(on_air) { has_no_repeats(result) }
+
   var hits = List<Hit>()
   for i, one in on_air {
     for j, other in on_air {
@@ -153,6 +172,8 @@ fn hits_involving(on_air: [Khz], newcomer: Khz, margin: Margin) -> List<Hit> {
             and takes_part(newcomer, hit)
             and (on_air[..i].has(first) or (first == one and on_air[..j].has(second))))
       }
+
+      invariant if has_no_repeats(on_air) { has_no_repeats(hits) }
 
       hits.append(hits_with(on_air, newcomer, one, other, margin))
     }
@@ -172,6 +193,8 @@ fn hits_with(on_air: [Khz], newcomer: Khz, one: Khz, other: Khz, margin: Margin)
         and takes_part(newcomer, hit)
         and chosen_parts(hit, newcomer) == (one, other))
   }
+
+  claim if has_no_repeats(on_air) { has_no_repeats(result) }
 
   // The newcomer is added, or doubled.
   (low, high) = (min(newcomer, one), max(newcomer, one))
@@ -213,6 +236,8 @@ fn near(sorted: [Khz], target: Int, margin: Margin) -> [Khz] {
   claim every carrier: Khz {
     result.has(carrier) == (sorted.has(carrier) and distance(carrier, target) <= margin)
   }
+
+  claim if has_no_repeats(sorted) { has_no_repeats(result) }
 
   start = sorted.partition_point(carrier => carrier < target - margin)
   var end = start
