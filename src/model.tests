@@ -24,3 +24,20 @@ pub fn model_conflicts(carriers: [Int], spacing: Int, margin: Int) -> List<List<
 pub fn model_is_clean(carriers: [Int], spacing: Int, margin: Int) -> Bool {
   model_conflicts(carriers, spacing, margin).is_empty()
 }
+
+// Returns each phantom that lands within the margin of another carrier, as the lower and the higher
+// carrier that are added, the one that's subtracted, the phantom and its victim.
+pub fn model_phantoms(carriers: [Int], margin: Int) -> List<List<Int>> {
+  var found = List<List<Int>>()
+  for a in carriers {
+    for b in carriers.filter(b => a <= b) {
+      for c in carriers.filter(c => c != a and c != b) {
+        for victim in carriers.filter(victim => victim != a and victim != b and victim != c) {
+          if (a + b - c - victim).abs() <= margin { found.push([a, b, c, a + b - c, victim]) }
+        }
+      }
+    }
+  }
+
+  found
+}
