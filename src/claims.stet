@@ -2,7 +2,7 @@
 import error
 import json { Json }
 import sql { Row }
-import server/db { Page, Tx }
+import server/db { Db, Page, Tx }
 import server/http { Created, MaybeStaff }
 import server/row
 import server/row_ids { Id }
@@ -44,6 +44,9 @@ data NewClaim is Json { frequency_khz: Khz }
 // The transaction is serializable, and reads every carrier before it adds one. So if another claim
 // commits in between, this one runs again and sees it.
 fn request_claim(engineer: StageEngineer, edit tx: Tx, new: NewClaim) -> Created<Claim> {
+  // A refusal can't say whose claims are in the way, since this only reads their frequencies.
+  claim never uses Db except [site.load, load_bands, save_claim]
+
   current = site.load(edit tx)
   bands = load_bands(edit tx, engineer)
   if current.refusal(bands, new.frequency_khz) is some(refusal) { fail refused(refusal) }

@@ -2,6 +2,7 @@ import tasks
 import server/db
 import server/scenarios { kill, start, wait }
 import server/test_db
+import server/two_worlds
 import ./helpers { Desk, add_band, add_desk, add_engineer, admin, put_limits, with_server }
 
 with scenarios
@@ -81,6 +82,37 @@ test "an engineer who leaves a stage loses access, and their frequency stays pro
     expect admin().delete("/stages/{ann.stage_id}/engineers/{ann.id}").status() == 204
     expect ann.ask(510_000).status() == 403 and ann.client.delete("/claims/{id}").status() == 404
     expect bo.outcome(500_000) == "too_close"
+  })
+}
+
+test "a refusal says which rule failed, and nothing else" {
+  with_server(() => {
+    (ann, bo) = (add_desk("ann"), add_desk("bo"))
+    for khz in [500_000, 502_000] { expect ann.outcome(khz) == "granted" }
+    expect bo.ask(800_000).body
+      == `{"error":"that isn't in a band approved for this stage","code":"out_of_band"}`
+    expect bo.ask(each(500_000, 500_100)).body
+      == `{"error":"that's too close to a frequency in use","code":"too_close"}`
+    expect bo.ask(504_000).body
+      == `{"error":"that would intermodulate with frequencies in use","code":"intermodulation"}`
+  })
+}
+
+test "an engineer can't tell which of two other stages is in their way" {
+  set_time_limit(5m)
+  two_worlds.run(with_server, worlds => {
+    (ann, bo, cy) = (add_desk("ann"), add_desk("bo"), add_desk("cy"))
+    expect bo.outcome(502_000) == "granted"
+    _ = worlds.secretly_either(
+      owner: admin(),
+      outsiders: [bo.client],
+      () => ann.ask(500_000),
+      () => cy.ask(500_000),
+    )
+
+    expect bo.outcome(500_000) == "too_close" and bo.outcome(500_100) == "too_close"
+    expect bo.outcome(501_000) == "intermodulation" and bo.outcome(504_000) == "intermodulation"
+    expect bo.client.delete("/claims/2").status() == 404
   })
 }
 
