@@ -47,6 +47,20 @@ fn request_claim(engineer: StageEngineer, edit tx: Tx, new: NewClaim) -> Created
   // A refusal can't say whose claims are in the way, since this only reads their frequencies.
   claim never uses Db except [site.load, load_bands, save_claim]
 
+  // What's saved is what was asked for, and only while the site is under the quota in NOTES.md.
+  claim before save_claim(_, _, khz) {
+    khz == new.frequency_khz and last site.load returned current and current.carriers.size < 500
+  }
+
+  // Unless the database fails, a claim is only refused if it would break a rule.
+  claim if save_claim never called and site.load never failed and load_bands never failed {
+    last site.load returned current
+      and last load_bands returned bands
+      and not (spectrum.is_in_band(bands, new.frequency_khz)
+        and spectrum.is_clean(current.carriers + [new.frequency_khz], current.limits)
+        and current.carriers.size < 500)
+  }
+
   current = site.load(edit tx)
   bands = load_bands(edit tx, engineer)
   if current.refusal(bands, new.frequency_khz) is some(refusal) { fail refused(refusal) }

@@ -23,6 +23,11 @@ fn load_limits(edit tx: Tx) -> Limits {
 fn show_limits(_: SignedIn<Text>, edit tx: Tx) -> Limits { load_limits(edit tx) }
 
 fn set_limits(coordinator: Coordinator, edit tx: Tx, limits: Limits) -> Limits {
+  // Unless the database fails, limits are only refused if the active claims would break them.
+  claim if save_limits(limits: limits) never called and load never failed {
+    last load returned current and not spectrum.is_clean(current.carriers, limits)
+  }
+
   if Site { ..load(edit tx), limits }.find_misfit() is some(khz) {
     fail error.conflict("the claim at {khz} kHz would break those limits", code: "claims_conflict")
   }
