@@ -1,10 +1,16 @@
+import random
 import sql
 import server/db { Schema }
-import server/scenarios { run_command }
+import server/scenarios { TestClient, run_command }
 import server/test_db
-import ./helpers { admin, admin_setting }
+import ./helpers {
+  Desk, Person, add_band, add_person, add_stage, admin, admin_setting, put_limits, with_server,
+}
+import ./model { model_is_clean }
 
 with scenarios
+
+// ## Upgrades
 
 // The migrations that came before the rules about a clean site.
 const first_release = 8
@@ -30,5 +36,124 @@ test "an upgrade stops if the saved claims already interfere" {
   test_db.run(main, steps, autostart: false, settings: [admin_setting], inserts: inserts, () => {
     ended = run_command("")
     expect ended.exit_code == 2 and ended.stderr.contains("new_margin_makes_no_hit")
+  })
+}
+
+// ## The whole desk against plain lists
+// Three engineers move among two stages, while the bands and the limits change under their claims.
+
+data ModelBand { id: Int, stage_id: Int, low: Int, high: Int }
+data ModelClaim { id: Int, stage_id: Int, engineer_id: Int, khz: Int }
+
+// Each method sends a request, expects the answer that NOTES.md gives, and follows its effect.
+type Model {
+  spacing: Int = 300,
+  margin: Int = 100,
+  crew: List<(Int, Int)> = [],
+  bands: List<ModelBand> = [],
+  claims: List<ModelClaim> = [],
+}
+
+fn covers(bands: [ModelBand], stage_id: Int, khz: Int) -> Bool {
+  bands.any(band => band.stage_id == stage_id and band.low <= khz <= band.high)
+}
+
+fn Model.carriers(self) -> List<Int> { @claims.map(each => each.khz) }
+
+fn Model.join_or_leave(edit self, engineer: Person, stage_id: Int) {
+  path = "/stages/{stage_id}/engineers/{engineer.id}"
+  if @crew.find((engineer.id, stage_id)) is some(at) {
+    expect admin().delete(path).status() == 204
+    @crew.remove(at)
+  } else {
+    expect admin().put(path, "").status() == 204
+    @crew.push((engineer.id, stage_id))
+  }
+}
+
+fn Model.approve(edit self, stage_id: Int, low: Int, high: Int) {
+  if @bands.any(band => band.stage_id == stage_id and band.low == low and band.high == high) {
+    expect add_band(stage_id, low, high).status() == 409
+  } else {
+    @bands.push(ModelBand { id: add_band(stage_id, low, high).int_at("id"), stage_id, low, high })
+  }
+}
+
+fn Model.withdraw(edit self, band: ModelBand) {
+  rest = @bands.filter(each => each != band)
+  is_spare = @claims.all(each => covers(rest, each.stage_id, each.khz))
+  expect admin().delete("/stages/{band.stage_id}/bands/{band.id}").status()
+    == if is_spare { 204 } else { 409 }
+  if is_spare { @bands = rest }
+}
+
+fn Model.set_limits(edit self, spacing: Int, margin: Int) {
+  fits = model_is_clean(@carriers(), spacing, margin)
+  expect put_limits(spacing, margin).status() == if fits { 200 } else { 409 }
+  if fits { (@spacing, @margin) = (spacing, margin) }
+}
+
+fn Model.ask(edit self, engineer: Person, stage_id: Int, khz: Int) {
+  reply = Desk { id: engineer.id, client: engineer.client, stage_id }.ask(khz)
+  if not @crew.has((engineer.id, stage_id)) {
+    expect reply.status() == 403
+  } else if not covers(@bands, stage_id, khz) {
+    expect reply.text_at("code") == "out_of_band"
+  } else if @claims.any(each => (each.khz - khz).abs() < @spacing) {
+    expect reply.text_at("code") == "too_close"
+  } else if not model_is_clean(@carriers() + [khz], @spacing, @margin) {
+    expect reply.text_at("code") == "intermodulation"
+  } else {
+    @claims.push(ModelClaim { id: reply.int_at("id"), stage_id, engineer_id: engineer.id, khz })
+  }
+}
+
+fn Model.release(edit self, engineer: Person, held: ModelClaim) {
+  may_release = @crew.has((engineer.id, held.stage_id))
+  expect engineer.client.delete("/claims/{held.id}").status() == if may_release { 204 } else { 404 }
+  if may_release { @claims.retain(each => each != held) }
+}
+
+fn claims_seen_by(client: TestClient) -> List<ModelClaim> {
+  reply = client.get("/claims")
+  List.filled_by(reply.int_at("items.size"), i => ModelClaim {
+    id: reply.int_at("items.{i}.id"),
+    stage_id: reply.int_at("items.{i}.stage_id"),
+    engineer_id: reply.int_at("items.{i}.engineer_id"),
+    khz: reply.int_at("items.{i}.frequency_khz"),
+  })
+}
+
+test "the desk agrees with plain lists while crews, bands and limits change" (seed: u8) {
+  set_time_limit(120s)
+  with_server(() => {
+    engineers = [add_person("ann"), add_person("bo"), add_person("cy")]
+    stages = [add_stage("Field"), add_stage("Tent")]
+    var rng = random.new(seed), model = Model {}
+    for at, stage_id in stages {
+      model.join_or_leave(engineers[at], stage_id)
+      model.join_or_leave(engineers[2], stage_id)
+      model.approve(stage_id, 500_000 + 1000 * at, 504_000 + 1000 * at)
+    }
+
+    for _ in 0..50 {
+      (engineer, stage_id) = (engineers[rng.below(3)], stages[rng.below(2)])
+      khz = 500_000 + 100 * rng.below(51)  // On this grid, edges and ties are common.
+      match rng.below(12) {
+        0 => model.join_or_leave(engineer, stage_id)
+        1 => model.approve(stage_id, khz, khz + 1000 * rng.below(4))
+        2 => if rng.choice(copy model.bands) is some(band) { model.withdraw(band) }
+        3 => model.set_limits(100 + 100 * rng.below(4), 100 * rng.below(3))
+        4 => if rng.choice(copy model.claims) is some(held) { model.release(engineer, held) }
+        else => model.ask(engineer, stage_id, khz)
+      }
+    }
+
+    active = model.claims.sorted_by(each => each.khz)
+    expect claims_seen_by(admin()) == active
+    for engineer in engineers {
+      expect claims_seen_by(engineer.client)
+        == active.filter(each => model.crew.has((engineer.id, each.stage_id)))
+    }
   })
 }
