@@ -142,6 +142,14 @@ def fill(desks):
     with timed("the blockers on a full site"):
         assert len(admin("GET", f"/blockers?frequency_khz={middle}")["blockers"]) > 400
 
+    # Two carriers within the margin of each other give the database's rules the most to rule out.
+    admin("PUT", "/limits", {"spacing_khz": 1, "margin_khz": 50})
+    admin("DELETE", f"/claims/{admin('GET', '/claims')['items'][-1]['id']}")
+    with timed("a grant that's within the margin of a neighbor, on a full site"):
+        assert claim(desks, 0, clean[250] + 3) == "granted"
+    with timed("tightening the limits of that site"):
+        admin("PUT", "/limits", {"spacing_khz": 3, "margin_khz": 90})
+
 
 def main():
     with contextlib.ExitStack() as stack:
