@@ -34,6 +34,8 @@
 - A claim lasts until it's released. It's then deleted, so there's no history.
 - A claim belongs to its stage. It stays active if its engineer leaves the stage or loses their
   token, since the microphone may still be on.
+- A token is checked as a request arrives, so revoking it doesn't stop one that's already under way.
+  Removing the engineer from the stage does, or else waits for it.
 - A coordinator may release any claim, but can't make one.
 - A refusal tells an engineer which rule failed, and not whose claims are in the way.
 - A frequency that's in use is blocked by its holder alone. Blockers take no account of bands.

@@ -57,22 +57,50 @@ with a `code` too where the table names one. To retry a write safely, send it wi
 These hold for all frequencies and limits, in any call that returns.
 - On a clean site, the radio check accepts a frequency exactly when it's in one of the bands and the
   site is still clean with it. It also gives the right reason for a refusal.
-- The search for blockers finds every carrier that's too close to the frequency, and every phantom
-  that it would cause or suffer, and nothing else. Without the carriers that it names, a clean site
-  has room for that frequency.
 - The check of new limits passes exactly when the site is clean under them.
 - A claim or new limits are only saved after that check has passed, on what the same transaction
-  read.
+  read. No two claims rely on one read, and no transaction both adds a claim and sets the limits.
+- Once its engineer is let in, a claim is only refused if it's out of band, the site wouldn't be
+  clean with it, the site has 500 claims already, or the database fails or refuses to save it.
+  Likewise, a coordinator's limits are sent to be saved whenever the site is clean under them.
+- The report on blockers has every claim that's in the way and no others, with every carrier that's
+  too close and every phantom that the frequency would cause or suffer. It shows each phantom's
+  carriers and frequency correctly, and repeats nothing if the rows that it was given don't.
+- Without the carriers that the search for blockers names, a clean site has room for that frequency.
+
+The proofs stop at the SQL. They know which functions were called and with what, but not which rows
+a statement reads or changes. So that the *saved* site is clean isn't proved, and is checked at run
+time instead.
+
+The compiler also checks that only eleven functions write, and which of them may call the functions
+in src/access.stet that open the claims or the limits for writing. A new function there would get
+past that. It checks too that the handler of a claim only reads the limits, the frequencies in use
+and its stage's bands, by way of functions that don't return whose a frequency is.
 
 ## What's checked at run time
-Postgres refuses any commit that leaves a claim outside its stage's bands, or two claims on one
-frequency. Transactions are serializable, which is what stops conflicting claims from both
-succeeding.
+Whichever route or program sends it, Postgres refuses a commit that:
+- leaves two claims closer than the spacing, or a claim outside its stage's bands
+- adds a claim or sets a margin that puts a phantom within the margin of another carrier
+- adds a claim for an engineer who doesn't work that stage
+- changes a claim's frequency, or deletes the limits.
+
+Writers take turns at those checks, so of two that conflict, at most one commits. The handlers'
+transactions are also serializable, which is how the loser gets a refusal with its reason. The
+migration that adds the checks stops the server from starting if the saved claims already
+interfere, so release those through the earlier build first.
 
 ## What's only tested
-- That the SQL reads and writes the right rows, and that the reply about blockers shows what the
-  search found. Grants and blockers are compared with a slow, plain model.
-- Races: claims against each other, against new limits and against a band's withdrawal.
-  test/festival.py also races 32 engineers across two real copies of the server, and fills the site.
-  With 500 claims, a check takes under 50 ms.
+- That the database's checks say what the spec does. They're compared with a slow, plain model, by
+  statements that go round the handlers, at read committed.
+- That the SQL reads and writes the right rows, including each blocker's stage and engineer. Grants,
+  blockers and their reasons are compared with the model, and so is a desk whose crews, bands and
+  limits keep changing.
+- Races: claims against each other, against new limits and against a band's withdrawal, and a claim
+  or a release against its engineer's removal. test/festival.py also races 32 engineers across two
+  real copies of the server, removes busy engineers, and fills the site.
 - Sign-in, and who may see and change what.
+- That an engineer is sent the same replies, refusals included, whichever other stage holds a
+  frequency. How long they take isn't compared.
+
+Timed by hand with 500 claims, a refusal takes about 10 ms, a grant 25 ms, and new limits 0.1 to
+0.6 s. Most of the last two is the database's own check, which grows with the square of the claims.
