@@ -74,8 +74,8 @@ time instead.
 
 The compiler also checks that only eleven functions write, and which of them may call the functions
 in src/access.stet that open the claims or the limits for writing. A new function there would get
-past that. It checks too that the handler of a claim only reads the limits, the frequencies in use
-and its stage's bands, by way of functions that don't return whose a frequency is.
+past that. It checks too that the handler of a claim only reaches the database to load the site,
+load its stage's bands and save the claim. The site that it loads doesn't say whose a frequency is.
 
 ## What's checked at run time
 Whichever route or program sends it, Postgres refuses a commit that:
