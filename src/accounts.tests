@@ -1,4 +1,5 @@
-import server/scenarios { anonymous }
+import tasks
+import server/scenarios { anonymous, wait }
 import ./helpers { add_person, admin, with_server, with_token }
 
 with scenarios
@@ -46,6 +47,22 @@ test "a token stops working when a coordinator replaces or revokes it" {
     expect admin().delete(path).status() == 204
     expect renewed.get("/me").status() == 401
     expect admin().post("/accounts/99/token", "").status() == 404
+  })
+}
+
+test "a coordinator can't undo their own revocation by a request that they began earlier" {
+  with_server(() => {
+    cy = add_person("cy", "coordinator")
+    path = "/accounts/{cy.id}/token"
+    (renewal, _) = tasks.all(
+      () => cy.client.with_slow_body(2s).post(path, `{        }`),
+      () => {
+        wait(1s)
+        expect admin().delete(path).status() == 204
+      },
+    )
+
+    expect renewal.status() == 401
   })
 }
 
