@@ -21,27 +21,39 @@ pub Role is Json
 pub Role is Row
 
 // A handler that takes one of these answers an engineer with 403.
-pub type Coordinator = Staff<Text>
+pub type Coordinator = Staff<Login>
 
 // The first migration adds this account, which is a coordinator's.
 pub const admin_id = 1
 
+// Whose token a request came with. The admin's isn't stored, so it has no hash.
+pub type Login { account_id: Int, token_hash: [u8; 32]? }
+
+fn account_name(login: Login) -> Text { "{login.account_id}" }
+
 data TokenOwner is Row { id: Int, role: Role }
 
 // The admin's token is a setting. Every other is stored, as its hash.
-pub fn sign_in(request: http.SignInRequest, admin_token: keys.Key) -> auth.SignIn<Text> {
+pub fn sign_in(request: http.SignInRequest, admin_token: keys.Key) -> auth.SignIn<Login> {
   proof = auth.verify_key("ADMIN_TOKEN", request.bearer(), admin_token) catch e {
     return auth.key_unavailable(e)
   }
 
   if proof is not none {
-    return auth.by_proof_lookup(proof, _ => :found("{admin_id}", Int(Role.coordinator)))
+    admin = Login { account_id: admin_id, token_hash: none }
+    return auth.by_proof_lookup_with_id(
+      proof,
+      _ => :found(admin, Int(Role.coordinator)),
+      account_name,
+    )
   }
 
-  auth.by_hash(request.bearer(), hash => {
-    owner = Accounts.whole().find_by_token<TokenOwner>("token_hash", hash) else return :unknown
-    :found("{owner.id}", Int(owner.role))
-  })
+  auth.by_hash_with_id(request.bearer(), find_login, account_name)
+}
+
+fn find_login(take hash: [u8; 32]) -> auth.LookupResult<Login> {
+  owner = Accounts.whole().find_by_token<TokenOwner>("token_hash", hash) else return :unknown
+  :found(Login { account_id: owner.id, token_hash: hash }, Int(owner.role))
 }
 
 // An engineer who works the stage in the request's path.
@@ -49,15 +61,15 @@ pub check StageEngineer { pub readonly id: Int, pub readonly stage_id: Int }
 
 pub data OnStage { stage_id: Int }
 
-pub StageEngineer is verbs.Caller<Text> {
+pub StageEngineer is verbs.Caller<Login> {
   checks = ["works the stage"]
 
-  fn admit(take by: SignedIn<Text>, given: OnStage, edit tx: Tx) -> StageEngineer {
+  fn admit(take by: SignedIn<Login>, given: OnStage, edit tx: Tx) -> StageEngineer {
     if not hold_stages(edit tx, by).has(given.stage_id) {
       fail error.forbidden("you aren't one of that stage's engineers")
     }
 
-    StageEngineer { id: account_id(by), stage_id: given.stage_id }
+    StageEngineer { id: by.id.account_id, stage_id: given.stage_id }
   }
 }
 
@@ -75,12 +87,8 @@ pub Accounts is row_ids.Table {
   fn column() -> row_ids.Column { Accounts.whole().ids_in("id") }
 }
 
-pub fn account_id(user: SignedIn<Text>) -> Int {
-  user.id.to_int() else panic("sign_in names each caller by their account's id")
-}
-
-pub fn own_account(user: SignedIn<Text>) -> sql.Rows<Accounts> {
-  Accounts.rows().where("id = {account_id(user)}").read_only()
+pub fn own_account(user: SignedIn<Login>) -> sql.Rows<Accounts> {
+  Accounts.rows().where("id = {user.id.account_id}").read_only()
 }
 
 pub fn all_accounts(_: Coordinator) -> sql.Writable<Accounts, sql.Everyone> { Accounts.rows() }
@@ -99,21 +107,21 @@ pub Stages is row_ids.Table {
 pub type Assignments {}
 Assignments is tables.Shared { name = "assignment" }
 
-fn assignments_of(user: SignedIn<Text>) -> sql.Writable<Assignments, sql.Everyone> {
-  Assignments.rows().where("engineer_id = {account_id(user)}")
+fn assignments_of(user: SignedIn<Login>) -> sql.Writable<Assignments, sql.Everyone> {
+  Assignments.rows().where("engineer_id = {user.id.account_id}")
 }
 
 // Returns the stages that a caller works, and makes their removal from one wait for the commit.
 // Serializable alone would let a write that had started be saved after the removal was answered.
 // With a shared lock, an engineer's overlapping requests could keep their removal waiting.
-fn hold_stages(edit tx: Tx, user: SignedIn<Text>) -> List<Int> {
+fn hold_stages(edit tx: Tx, user: SignedIn<Login>) -> List<Int> {
   tx.all<Int>("select stage_id from {assignments_of(user)} order by stage_id for update")
 }
 
 pub fn all_stages(_: Coordinator) -> sql.Writable<Stages, sql.Everyone> { Stages.rows() }
 
 // A coordinator sees every stage, and an engineer those that they work.
-pub fn visible_stages(user: MaybeStaff<Text>) -> sql.Rows<Stages> {
+pub fn visible_stages(user: MaybeStaff<Login>) -> sql.Rows<Stages> {
   if user.staff is not none { return Stages.rows().read_only() }
   Stages.rows()
     .where("id in (select assignment.stage_id from {assignments_of(user.caller)})")
@@ -136,7 +144,7 @@ Bands is tables.Shared { name = "band" }
 
 pub fn all_bands(_: Coordinator) -> sql.Writable<Bands, sql.Everyone> { Bands.rows() }
 
-pub fn visible_bands(user: MaybeStaff<Text>) -> sql.Rows<Bands> {
+pub fn visible_bands(user: MaybeStaff<Login>) -> sql.Rows<Bands> {
   Bands.rows().where("stage_id in (select stage.id from {visible_stages(user)})").read_only()
 }
 
@@ -176,17 +184,17 @@ pub fn stage_claims(engineer: StageEngineer) -> sql.Writable<Claims, sql.Everyon
 }
 
 // The claims that a caller may see and release.
-fn managed_claims(user: MaybeStaff<Text>) -> sql.Writable<Claims, sql.Everyone> {
+fn managed_claims(user: MaybeStaff<Login>) -> sql.Writable<Claims, sql.Everyone> {
   Claims.rows().where("stage_id in (select stage.id from {visible_stages(user)})")
 }
 
-pub fn visible_claims(user: MaybeStaff<Text>) -> sql.Rows<Claims> {
+pub fn visible_claims(user: MaybeStaff<Login>) -> sql.Rows<Claims> {
   managed_claims(user).read_only()
 }
 
 pub fn releasable_claims(
   edit tx: Tx,
-  user: MaybeStaff<Text>,
+  user: MaybeStaff<Login>,
 ) -> sql.Writable<Claims, sql.Everyone> {
   _ = hold_stages(edit tx, user.caller)
   managed_claims(user)

@@ -8,10 +8,10 @@ import server/http { Created, SignedIn }
 import server/row
 import server/row_ids { Id }
 import server/verbs { Verbs }
-import ./access { Accounts, Coordinator, Role }
+import ./access { Accounts, Coordinator, Login, Role }
 import ./inputs { Name, Paging }
 
-pub fn add_routes(edit router: http.Router<Text>) {
+pub fn add_routes(edit router: http.Router<Login>) {
   router.read("GET /me", show_own_account)
   router.read("GET /accounts", list_accounts)
   router.change("POST /accounts", add_account)
@@ -23,7 +23,7 @@ pub fn add_routes(edit router: http.Router<Text>) {
 
 pub data Account is Json, Row { id: Id<Accounts>, name: Text, role: Role }
 
-fn show_own_account(user: SignedIn<Text>) -> Account {
+fn show_own_account(user: SignedIn<Login>) -> Account {
   row.required(db.one<Account>("select id, name, role from {access.own_account(user)}"))
 }
 

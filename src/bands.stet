@@ -5,12 +5,12 @@ import sql { Row }
 import server/db { Page, Tx }
 import server/http { Created, MaybeStaff }
 import server/verbs { Verbs }
-import ./access { Coordinator }
+import ./access { Coordinator, Login }
 import ./inputs { Paging }
 import ./spectrum { Khz }
 import ./stages
 
-pub fn add_routes(edit router: http.Router<Text>) {
+pub fn add_routes(edit router: http.Router<Login>) {
   router.query("GET /stages/:stage_id/bands", list_bands)
   router.change("POST /stages/:stage_id/bands", approve)
   router.change("DELETE /stages/:stage_id/bands/:id", withdraw)
@@ -19,7 +19,7 @@ pub fn add_routes(edit router: http.Router<Text>) {
 data ApprovedBand is Json, Row { id: Int, stage_id: Int, low_khz: Khz, high_khz: Khz }
 
 fn list_bands(
-  user: MaybeStaff<Text>,
+  user: MaybeStaff<Login>,
   edit tx: Tx,
   stage_id: Int,
   paging: Paging,

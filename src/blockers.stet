@@ -4,11 +4,11 @@ import sql { Row }
 import server/db { Tx }
 import server/http
 import server/verbs { Verbs }
-import ./access { Coordinator }
+import ./access { Coordinator, Login }
 import ./site
 import ./spectrum { Hit, Khz, Site, has_no_repeats }
 
-pub fn add_routes(edit router: http.Router<Text>) { router.query("GET /blockers", show_blockers) }
+pub fn add_routes(edit router: http.Router<Login>) { router.query("GET /blockers", show_blockers) }
 
 data Wanted is http.Query { frequency_khz: Khz }
 

@@ -7,7 +7,7 @@ import server/http { Created, MaybeStaff }
 import server/row
 import server/row_ids { Id }
 import server/verbs { Verbs }
-import ./access { Claims, StageEngineer }
+import ./access { Claims, Login, StageEngineer }
 import ./inputs { Paging }
 import ./site
 import ./spectrum { Band, Khz, Refusal }
@@ -16,7 +16,7 @@ import ./spectrum { Band, Khz, Refusal }
 // over 1 GHz of spectrum.
 const max_claims = 500
 
-pub fn add_routes(edit router: http.Router<Text>) {
+pub fn add_routes(edit router: http.Router<Login>) {
   router.read("GET /claims", list_claims)
   router.change("POST /stages/:stage_id/claims", request_claim)
   router.change("DELETE /claims/:id", release)
@@ -33,7 +33,7 @@ data Claim is Json, Row {
 
 data Filter is http.Query { stage_id: Int? = none }
 
-fn list_claims(user: MaybeStaff<Text>, filter: Filter, paging: Paging) -> Page<Claim> {
+fn list_claims(user: MaybeStaff<Login>, filter: Filter, paging: Paging) -> Page<Claim> {
   var rows = access.visible_claims(user)
   if filter.stage_id is some(stage_id) { rows = rows.where("stage_id = {stage_id}") }
   db.page<Claim>(rows, "frequency_khz", paging.page())
@@ -93,7 +93,7 @@ fn refused(refusal: Refusal) -> error.Error {
 }
 
 // Another stage's claim gets 404, as if it didn't exist.
-fn release(user: MaybeStaff<Text>, edit tx: Tx, id: Int) {
+fn release(user: MaybeStaff<Login>, edit tx: Tx, id: Int) {
   claims = access.releasable_claims(edit tx, user)
   tx.must_change("delete from {claims} where id = {id}")
 }

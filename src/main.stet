@@ -9,7 +9,7 @@ import system
 import server/config
 import server/db { Db }
 import server/http
-import ./access { Role }
+import ./access { Login, Role }
 import ./accounts
 import ./bands
 import ./blockers
@@ -68,7 +68,7 @@ claim never uses Db.write except [
   claims.release,
 ]
 
-fn add_routes(edit router: http.Router<Text>) {
+fn add_routes(edit router: http.Router<Login>) {
   accounts.add_routes(edit router)
   stages.add_routes(edit router)
   bands.add_routes(edit router)

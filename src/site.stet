@@ -4,10 +4,10 @@ import server/db { Tx }
 import server/http { SignedIn }
 import server/row
 import server/verbs { Verbs }
-import ./access { Coordinator }
+import ./access { Coordinator, Login }
 import ./spectrum { Limits, Site }
 
-pub fn add_routes(edit router: http.Router<Text>) {
+pub fn add_routes(edit router: http.Router<Login>) {
   router.query("GET /limits", show_limits)
   router.change("PUT /limits", set_limits)
 }
@@ -20,7 +20,7 @@ fn load_limits(edit tx: Tx) -> Limits {
   row.required(tx.one<Limits>("select spacing_khz, margin_khz from {access.limits()}"))
 }
 
-fn show_limits(_: SignedIn<Text>, edit tx: Tx) -> Limits { load_limits(edit tx) }
+fn show_limits(_: SignedIn<Login>, edit tx: Tx) -> Limits { load_limits(edit tx) }
 
 fn set_limits(coordinator: Coordinator, edit tx: Tx, limits: Limits) -> Limits {
   // Unless the database fails, limits are only refused if the active claims would break them.

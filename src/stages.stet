@@ -6,11 +6,11 @@ import server/db { Page, Tx }
 import server/http { Created, MaybeStaff }
 import server/row_ids { Id }
 import server/verbs { Verbs }
-import ./access { Coordinator, Stages }
+import ./access { Coordinator, Login, Stages }
 import ./accounts { Account }
 import ./inputs { Name, Paging }
 
-pub fn add_routes(edit router: http.Router<Text>) {
+pub fn add_routes(edit router: http.Router<Login>) {
   router.read("GET /stages", list_stages)
   router.change("POST /stages", create_stage)
   router.query("GET /stages/:stage_id/engineers", list_engineers)
@@ -25,7 +25,7 @@ pub fn check_exists(edit tx: Tx, stages: any sql.Readable, id: Int) {
   _ = error.found(tx.find<Stage>(stages, id))
 }
 
-fn list_stages(user: MaybeStaff<Text>, paging: Paging) -> Page<Stage> {
+fn list_stages(user: MaybeStaff<Login>, paging: Paging) -> Page<Stage> {
   db.page<Stage>(access.visible_stages(user), "id", paging.page())
 }
 
