@@ -56,6 +56,17 @@ fn find_login(take hash: [u8; 32]) -> auth.LookupResult<Login> {
   :found(Login { account_id: owner.id, token_hash: hash }, Int(owner.role))
 }
 
+// Fails with 401 if the caller's token has been revoked or replaced since their request arrived,
+// and otherwise makes that wait for the commit. The lock is exclusive, as in `hold_stages`, but
+// lets other transactions add rows that refer to the account.
+pub fn hold_token(edit tx: Tx, login: Login) {
+  hash = login.token_hash else return
+  account = Accounts.rows().where("id = {login.account_id} and token_hash = {hash}")
+  if tx.one<Int>("select id from {account} for no key update") is none {
+    fail error.new(401, "that token has been revoked or replaced")
+  }
+}
+
 // An engineer who works the stage in the request's path.
 pub check StageEngineer { pub readonly id: Int, pub readonly stage_id: Int }
 

@@ -1,6 +1,7 @@
 import tasks
 import server/scenarios { anonymous, wait }
-import ./helpers { add_person, admin, with_server, with_token }
+import server/test_db
+import ./helpers { add_band, add_desk, add_person, admin, with_server, with_token }
 
 with scenarios
 
@@ -63,6 +64,57 @@ test "a coordinator can't undo their own revocation by a request that they began
     )
 
     expect renewal.status() == 401
+  })
+}
+
+// Each of these would succeed. Ann is account 2, and has claim 1 on stage 1. Bo is account 3.
+const writes: List<(Role, Text, Text, Text)> = [
+  (:coordinator, "POST", "/accounts", `{"name":"di","role":"coordinator"}`),
+  (:coordinator, "POST", "/accounts/2/token", `{}`),
+  (:coordinator, "DELETE", "/accounts/2/token", `{}`),
+  (:coordinator, "POST", "/stages", `{"name":"Tent"}`),
+  (:coordinator, "PUT", "/stages/1/engineers/3", `{}`),
+  (:coordinator, "DELETE", "/stages/1/engineers/2", `{}`),
+  (:coordinator, "POST", "/stages/1/bands", `{"low_khz":3,"high_khz":4}`),
+  (:coordinator, "DELETE", "/stages/1/bands/2", `{}`),
+  (:coordinator, "PUT", "/limits", `{"spacing_khz":1,"margin_khz":0}`),
+  (:coordinator, "DELETE", "/claims/1", `{}`),
+  (:engineer, "DELETE", "/claims/1", `{}`),
+  (:engineer, "POST", "/stages/1/claims", `{"frequency_khz":510000}`),
+]
+
+fn saved_rows() -> List<List<Text?>> {
+  test_db.rows("""
+    select account::text from account union all select stage::text from stage
+    union all select assignment::text from assignment union all select band::text from band
+    union all select limits::text from limits union all select claim::text from claim
+    order by 1
+    """)
+}
+
+test "no write is saved if its token is revoked or replaced while its body arrives" {
+  set_time_limit(120s)
+  (role, method, path, body) = writes[each(0..writes.size)]
+  (ending, ended_status) = each(("DELETE", 204), ("POST", 201))
+  with_server(() => {
+    (ann, _, cy) = (add_desk("ann"), add_person("bo"), add_person("cy", "coordinator"))
+    expect ann.outcome(500_000) == "granted" and add_band(ann.stage_id, 1, 2).status() == 201
+    (id, client) = if role is :engineer { (ann.id, ann.client) } else { (cy.id, cy.client) }
+    token_path = "/accounts/{id}/token"
+    (late, rows) = tasks.all(
+      () => client.with_slow_body(2s).call(method, path, body),
+      () => {
+        wait(500ms)
+        expect admin().call(ending, token_path, "").status() == ended_status
+        saved_rows()
+      },
+    )
+
+    expect late.status() == 401 and saved_rows() == rows
+
+    // The token was all that was wrong with it.
+    renewed = with_token("renewed", admin().post(token_path, "").text_at("token"))
+    expect renewed.call(method, path, body).status() < 300 and saved_rows() != rows
   })
 }
 

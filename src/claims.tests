@@ -3,7 +3,9 @@ import server/db
 import server/scenarios { kill, start, wait }
 import server/test_db
 import server/two_worlds
-import ./helpers { Desk, add_band, add_desk, add_engineer, admin, put_limits, with_server }
+import ./helpers {
+  Desk, add_band, add_desk, add_engineer, add_person, admin, put_limits, with_server,
+}
 
 with scenarios
 
@@ -163,7 +165,7 @@ test "a retry gets its grant even if a reply is lost, but not once that's been r
   })
 }
 
-// ## Races with an engineer's removal
+// ## Races with an engineer's removal, or the end of a token
 
 // Ann has claim 1, and either adds another or releases it.
 type Act = claim | release
@@ -234,5 +236,32 @@ test "a claim or a release that's held up doesn't land after the engineer's remo
     )
 
     expect_in_order(act, status, seen)
+  })
+}
+
+test "a claim or a release that's held up doesn't land after its token's revocation is answered" {
+  (act, role, expected) = each(
+    (Act.claim, "engineer", (201, 2)),
+    (Act.release, "engineer", (204, 0)),
+    (Act.release, "coordinator", (204, 0)),
+  )
+  with_server(() => {
+    ann = add_desk("ann")
+    expect ann.outcome(500_000) == "granted"
+    cy = if role == "engineer" { add_engineer("cy", ann.stage_id) } else { add_person("cy", role) }
+    (_, status, seen) = tasks.all(
+      stall_writes,
+      () => {
+        wait(200ms)
+        act.send(Desk { id: cy.id, client: cy.client, stage_id: ann.stage_id })
+      },
+      () => {
+        wait(400ms)
+        expect admin().delete("/accounts/{cy.id}/token").status() == 204
+        count_claims()
+      },
+    )
+
+    expect (status, seen) == expected and count_claims() == seen
   })
 }

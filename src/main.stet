@@ -47,6 +47,9 @@ claim before claims.save_claim inside db.change {
 
 claim before site.save_limits inside db.change { claims.save_claim never called }
 
+// Nothing is written until the same transaction has found that the caller's token still stands.
+claim before Db.write inside db.change { access.hold_token returned _ }
+
 // Of the functions that write, no others can get a table in which to change the claims or the
 // limits.
 claim never uses access.stage_claims except [claims.save_claim]
