@@ -24,6 +24,8 @@
 7. Only a stage's own engineers claim for it, no other engineer releases its claims, and only
    coordinators change the bands and the rules. Once an engineer's removal from a stage has been
    answered, no claim or release of theirs is saved for it, even one that was already under way.
+8. Once a token's revocation or replacement has been answered, no write that came with it is saved,
+   even one that was already under way.
 
 ## Other rules that a user would notice
 - The spacing and the margin are the same for the whole site.
@@ -34,8 +36,8 @@
 - A claim lasts until it's released. It's then deleted, so there's no history.
 - A claim belongs to its stage. It stays active if its engineer leaves the stage or loses their
   token, since the microphone may still be on.
-- A token is checked as a request arrives, so revoking it doesn't stop one that's already under way.
-  Removing the engineer from the stage does, or else waits for it.
+- Ending a token, or removing an engineer from a stage, waits for a write of theirs that has already
+  reached the database. So one account's writes take turns, except the admin's.
 - A coordinator may release any claim, but can't make one.
 - A refusal tells an engineer which rule failed, and not whose claims are in the way.
 - A frequency that's in use is blocked by its holder alone. Blockers take no account of bands.

@@ -67,6 +67,8 @@ These hold for all frequencies and limits, in any call that returns.
   too close and every phantom that the frequency would cause or suffer. It shows each phantom's
   carriers and frequency correctly, and repeats nothing if the rows that it was given don't.
 - Without the carriers that the search for blockers names, a clean site has room for that frequency.
+- Nothing is written until the same transaction has checked the caller's token again. That the
+  check refuses a revoked token, and makes a revocation wait, is only tested.
 
 The proofs stop at the SQL. They know which functions were called and with what, but not which rows
 a statement reads or changes. So that the *saved* site is clean isn't proved, and is checked at run
@@ -95,9 +97,10 @@ interfere, so release those through the earlier build first.
 - That the SQL reads and writes the right rows, including each blocker's stage and engineer. Grants,
   blockers and their reasons are compared with the model, and so is a desk whose crews, bands and
   limits keep changing.
-- Races: claims against each other, against new limits and against a band's withdrawal, and a claim
-  or a release against its engineer's removal. test/festival.py also races 32 engineers across two
-  real copies of the server, removes busy engineers, and fills the site.
+- Races: claims against each other, against new limits and against a band's withdrawal, a claim or a
+  release against its engineer's removal, and each write against the end of its token.
+  test/festival.py also races 32 engineers across two real copies of the server, removes busy
+  engineers, revokes a coordinator who keeps renewing their token, and fills the site.
 - Sign-in, and who may see and change what.
 - That an engineer is sent the same replies, refusals included, whichever other stage holds a
   frequency. How long they take isn't compared.

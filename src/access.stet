@@ -67,15 +67,28 @@ pub fn hold_token(edit tx: Tx, login: Login) {
   }
 }
 
+// A coordinator whose token stands until their transaction ends. A handler that writes takes one.
+pub check ActingCoordinator { pub readonly coordinator: Coordinator }
+
+pub ActingCoordinator is verbs.Caller<Login> {
+  checks = ["still has the token"]
+
+  fn admit(take by: Coordinator, _given: (), edit tx: Tx) -> ActingCoordinator {
+    hold_token(edit tx, by.id)
+    ActingCoordinator { coordinator: by }
+  }
+}
+
 // An engineer who works the stage in the request's path.
 pub check StageEngineer { pub readonly id: Int, pub readonly stage_id: Int }
 
 pub data OnStage { stage_id: Int }
 
 pub StageEngineer is verbs.Caller<Login> {
-  checks = ["works the stage"]
+  checks = ["still has the token", "works the stage"]
 
   fn admit(take by: SignedIn<Login>, given: OnStage, edit tx: Tx) -> StageEngineer {
+    hold_token(edit tx, by.id)
     if not hold_stages(edit tx, by).has(given.stage_id) {
       fail error.forbidden("you aren't one of that stage's engineers")
     }
@@ -207,6 +220,7 @@ pub fn releasable_claims(
   edit tx: Tx,
   user: MaybeStaff<Login>,
 ) -> sql.Writable<Claims, sql.Everyone> {
+  hold_token(edit tx, user.caller.id)
   _ = hold_stages(edit tx, user.caller)
   managed_claims(user)
 }

@@ -8,7 +8,7 @@ import server/http { Created, SignedIn }
 import server/row
 import server/row_ids { Id }
 import server/verbs { Verbs }
-import ./access { Accounts, Coordinator, Login, Role }
+import ./access { Accounts, ActingCoordinator, Coordinator, Login, Role }
 import ./inputs { Name, Paging }
 
 pub fn add_routes(edit router: http.Router<Login>) {
@@ -33,10 +33,10 @@ fn list_accounts(coordinator: Coordinator, paging: Paging) -> Page<Account> {
 
 data NewAccount is Json { name: Name, role: Role }
 
-fn add_account(coordinator: Coordinator, edit tx: Tx, new: NewAccount) -> Created<Account> {
+fn add_account(acting: ActingCoordinator, edit tx: Tx, new: NewAccount) -> Created<Account> {
+  accounts = access.all_accounts(acting.coordinator)
   Created(row.required(tx.execute_one<Account>("""
-    insert into {access.all_accounts(coordinator)} (name, role) values ({new.name}, {new.role})
-    returning id, name, role
+    insert into {accounts} (name, role) values ({new.name}, {new.role}) returning id, name, role
     """)))
 }
 
@@ -48,15 +48,16 @@ fn check_token_is_stored(id: Int) {
 }
 
 // The account's last token stops working.
-fn replace_token(coordinator: Coordinator, edit tx: Tx, id: Int) -> http.Response {
+fn replace_token(acting: ActingCoordinator, edit tx: Tx, id: Int) -> http.Response {
   check_token_is_stored(id)
   token = auth.new_token()
-  accounts = access.all_accounts(coordinator)
+  accounts = access.all_accounts(acting.coordinator)
   tx.must_change("update {accounts} set token_hash = {token.hash} where id = {id}")
   http.json_with_token(201, "token", token)
 }
 
-fn revoke_token(coordinator: Coordinator, edit tx: Tx, id: Int) {
+fn revoke_token(acting: ActingCoordinator, edit tx: Tx, id: Int) {
   check_token_is_stored(id)
-  tx.must_change("update {access.all_accounts(coordinator)} set token_hash = null where id = {id}")
+  accounts = access.all_accounts(acting.coordinator)
+  tx.must_change("update {accounts} set token_hash = null where id = {id}")
 }

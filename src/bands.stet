@@ -5,7 +5,7 @@ import sql { Row }
 import server/db { Page, Tx }
 import server/http { Created, MaybeStaff }
 import server/verbs { Verbs }
-import ./access { Coordinator, Login }
+import ./access { ActingCoordinator, Coordinator, Login }
 import ./inputs { Paging }
 import ./spectrum { Khz }
 import ./stages
@@ -32,15 +32,15 @@ fn list_bands(
 data NewBand is Json { low_khz: Khz, high_khz: Khz }
 
 fn approve(
-  coordinator: Coordinator,
+  acting: ActingCoordinator,
   edit tx: Tx,
   stage_id: Int,
   new: NewBand,
 ) -> Created<ApprovedBand> {
   error.check(new.low_khz <= new.high_khz, "low_khz can't be above high_khz")
-  stages.check_exists(edit tx, access.all_stages(coordinator), stage_id)
+  stages.check_exists(edit tx, access.all_stages(acting.coordinator), stage_id)
   band = tx.execute_one<ApprovedBand>("""
-    insert into {access.all_bands(coordinator)} (stage_id, low_khz, high_khz)
+    insert into {access.all_bands(acting.coordinator)} (stage_id, low_khz, high_khz)
     values ({stage_id}, {new.low_khz}, {new.high_khz})
     on conflict (stage_id, low_khz, high_khz) do nothing returning *
     """)
@@ -49,7 +49,7 @@ fn approve(
 }
 
 // The rule claim_is_in_band refuses this with 409 if it would leave a claim outside every band.
-fn withdraw(coordinator: Coordinator, edit tx: Tx, stage_id: Int, id: Int) {
-  bands = access.all_bands(coordinator)
+fn withdraw(acting: ActingCoordinator, edit tx: Tx, stage_id: Int, id: Int) {
+  bands = access.all_bands(acting.coordinator)
   tx.must_change("delete from {bands} where id = {id} and stage_id = {stage_id}")
 }

@@ -4,7 +4,7 @@ import server/db { Tx }
 import server/http { SignedIn }
 import server/row
 import server/verbs { Verbs }
-import ./access { Coordinator, Login }
+import ./access { ActingCoordinator, Coordinator, Login }
 import ./spectrum { Limits, Site }
 
 pub fn add_routes(edit router: http.Router<Login>) {
@@ -22,7 +22,7 @@ fn load_limits(edit tx: Tx) -> Limits {
 
 fn show_limits(_: SignedIn<Login>, edit tx: Tx) -> Limits { load_limits(edit tx) }
 
-fn set_limits(coordinator: Coordinator, edit tx: Tx, limits: Limits) -> Limits {
+fn set_limits(acting: ActingCoordinator, edit tx: Tx, limits: Limits) -> Limits {
   // Unless the database fails, limits are only refused if the active claims would break them.
   claim if save_limits(limits: limits) never called and load never failed {
     last load returned current and not spectrum.is_clean(current.carriers, limits)
@@ -32,7 +32,7 @@ fn set_limits(coordinator: Coordinator, edit tx: Tx, limits: Limits) -> Limits {
     fail error.conflict("the claim at {khz} kHz would break those limits", code: "claims_conflict")
   }
 
-  save_limits(edit tx, coordinator, limits)
+  save_limits(edit tx, acting.coordinator, limits)
   limits
 }
 

@@ -6,7 +6,7 @@ import server/db { Page, Tx }
 import server/http { Created, MaybeStaff }
 import server/row_ids { Id }
 import server/verbs { Verbs }
-import ./access { Coordinator, Login, Stages }
+import ./access { ActingCoordinator, Coordinator, Login, Stages }
 import ./accounts { Account }
 import ./inputs { Name, Paging }
 
@@ -31,9 +31,9 @@ fn list_stages(user: MaybeStaff<Login>, paging: Paging) -> Page<Stage> {
 
 data NewStage is Json { name: Name }
 
-fn create_stage(coordinator: Coordinator, edit tx: Tx, new: NewStage) -> Created<Stage> {
+fn create_stage(acting: ActingCoordinator, edit tx: Tx, new: NewStage) -> Created<Stage> {
   stage = tx.execute_one<Stage>("""
-    insert into {access.all_stages(coordinator)} (name) values ({new.name})
+    insert into {access.all_stages(acting.coordinator)} (name) values ({new.name})
     on conflict (name) do nothing returning id, name
     """)
     else fail error.conflict("another stage has that name", code: "name_taken")
@@ -50,22 +50,22 @@ fn list_engineers(
   tx.page<Account>(access.engineers_of(coordinator, stage_id), "id", paging.page())
 }
 
-fn assign(coordinator: Coordinator, edit tx: Tx, stage_id: Int, engineer_id: Int) {
-  check_exists(edit tx, access.all_stages(coordinator), stage_id)
-  account = error.found(tx.find<Account>(access.all_accounts(coordinator), engineer_id))
+fn assign(acting: ActingCoordinator, edit tx: Tx, stage_id: Int, engineer_id: Int) {
+  check_exists(edit tx, access.all_stages(acting.coordinator), stage_id)
+  account = error.found(tx.find<Account>(access.all_accounts(acting.coordinator), engineer_id))
   if account.role != :engineer {
     fail error.conflict("only an engineer can work a stage", code: "not_an_engineer")
   }
 
   tx.execute("""
-    insert into {access.all_assignments(coordinator)} (stage_id, engineer_id)
+    insert into {access.all_assignments(acting.coordinator)} (stage_id, engineer_id)
     values ({stage_id}, {engineer_id}) on conflict do nothing
     """)
 }
 
-fn unassign(coordinator: Coordinator, edit tx: Tx, stage_id: Int, engineer_id: Int) {
+fn unassign(acting: ActingCoordinator, edit tx: Tx, stage_id: Int, engineer_id: Int) {
   tx.must_change("""
-    delete from {access.all_assignments(coordinator)}
+    delete from {access.all_assignments(acting.coordinator)}
     where stage_id = {stage_id} and engineer_id = {engineer_id}
     """)
 }

@@ -1,7 +1,7 @@
 #!/usr/bin/env python3
 """Runs two copies of the built server on one database. Engineers race for frequencies through
-both, and against their own removal. They then fill the site to its quota, where each route does the
-most work that it can."""
+both, and against their own removal, and a coordinator races their revocation. The engineers then fill
+the site to its quota, where each route does the most work that it can."""
 import contextlib
 import http.client
 import itertools
@@ -113,6 +113,28 @@ def remove_while_busy(name):
         admin("DELETE", f"/claims/{each['id']}")
 
 
+def revoke_while_renewing():
+    """A coordinator keeps replacing their own token, until the admin revokes it."""
+    account = admin("POST", "/accounts", {"name": "cy", "role": "coordinator"})["id"]
+    path = f"/accounts/{account}/token"
+
+    def renew(token):
+        deadline = time.monotonic() + 60
+        while time.monotonic() < deadline:
+            status, reply = call(token, "POST", path, copy=1)
+            if status == 401:
+                return
+            assert status == 201, (status, reply)
+            token = reply["token"]
+        raise TimeoutError("the coordinator outlasted the revocation")
+
+    with ThreadPoolExecutor(1) as pool:
+        renewing = pool.submit(renew, admin("POST", path)["token"])
+        time.sleep(0.03)
+        admin("DELETE", path)
+        renewing.result()
+
+
 @contextlib.contextmanager
 def timed(what):
     start = time.monotonic()
@@ -165,6 +187,9 @@ def main():
         with timed("ten removals of a busy engineer"):
             for n in range(10):
                 remove_while_busy(f"busy stage {n}")
+        with timed("twenty revocations of a coordinator who keeps renewing"):
+            for _ in range(20):
+                revoke_while_renewing()
         fill(desks)
 
 
