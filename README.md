@@ -56,10 +56,14 @@ with a `code` too where the table names one. To retry a write safely, send it wi
 ## What's proved
 These hold for all frequencies and limits, in any call that returns.
 - On a clean site, the radio check accepts a frequency exactly when it's in one of the bands and the
-  site is still clean with it. It also gives the right reason for a refusal.
+  site is still clean with it. It also gives the right reason for a refusal. That reason's words and
+  code are only tested.
 - The check of new limits passes exactly when the site is clean under them.
-- A claim or new limits are only saved after that check has passed, on what the same transaction
-  read. No two claims rely on one read, and no transaction both adds a claim and sets the limits.
+- Going by what the same transaction read, a claim is only saved if it's in band and keeps a clean
+  site clean, and new limits only if the site is clean under them. No two claims rely on one read,
+  and no transaction both adds a claim and sets the limits.
+- Their handlers succeed just when they've sent the claim or the limits to be saved, and answer with
+  that claim or those limits.
 - Once its engineer is let in, a claim is only refused if it's out of band, the site wouldn't be
   clean with it, the site has 500 claims already, or the database fails or refuses to save it.
   Likewise, a coordinator's limits are sent to be saved whenever the site is clean under them.

@@ -42,6 +42,8 @@ fn show_blockers(coordinator: Coordinator, edit tx: Tx, wanted: Wanted) -> Repor
       and result == report_on(current, holders, wanted.frequency_khz)
   }
 
+  claim if site.load never failed and load_holders never failed { succeeds }
+
   current = site.load(edit tx)
   report_on(current, load_holders(edit tx, coordinator), wanted.frequency_khz)
 }

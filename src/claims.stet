@@ -61,6 +61,15 @@ fn request_claim(engineer: StageEngineer, edit tx: Tx, new: NewClaim) -> Created
         and current.carriers.size < 500)
   }
 
+  // The engineer is told of a grant just when one was saved, and is shown that one.
+  claim if succeeds { last save_claim returned saved and result.value == saved }
+  claim if save_claim returned _ { succeeds }
+
+  // A refusal's reason is the one that the radio check gave.
+  claim before refused(reason) {
+    last spectrum.Site.refusal returned found and found == reason
+  }
+
   current = site.load(edit tx)
   bands = load_bands(edit tx, engineer)
   if current.refusal(bands, new.frequency_khz) is some(refusal) { fail refused(refusal) }

@@ -13,6 +13,15 @@ pub fn add_routes(edit router: http.Router<Login>) {
 }
 
 pub fn load(edit tx: Tx) -> Site {
+  // Other claims take this as the site, so it has to be all that was read.
+  claim if succeeds {
+    last load_limits returned limits
+      and last access.all_carriers returned carriers
+      and result == Site { limits, carriers }
+  }
+
+  claim if load_limits never failed and access.all_carriers never failed { succeeds }
+
   Site { limits: load_limits(edit tx), carriers: access.all_carriers(edit tx) }
 }
 
@@ -27,6 +36,13 @@ fn set_limits(acting: ActingCoordinator, edit tx: Tx, limits: Limits) -> Limits 
   claim if save_limits(limits: limits) never called and load never failed {
     last load returned current and not spectrum.is_clean(current.carriers, limits)
   }
+
+  // The coordinator is told that they're set just when they were sent to be saved.
+  claim if succeeds {
+    last save_limits(_, _, saved) returned _ and saved == limits and result == limits
+  }
+
+  claim if save_limits returned _ { succeeds }
 
   if Site { ..load(edit tx), limits }.find_misfit() is some(khz) {
     fail error.conflict("the claim at {khz} kHz would break those limits", code: "claims_conflict")
