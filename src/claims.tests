@@ -1,6 +1,6 @@
 import tasks
 import server/db
-import server/scenarios { kill, start, wait }
+import server/scenarios { kill, set_peer, start, wait }
 import server/test_db
 import server/two_worlds
 import ./helpers {
@@ -162,6 +162,20 @@ test "a retry gets its grant even if a reply is lost, but not once that's been r
     expect admin().delete("/claims/{id}").status() == 204
     expect retrying.ask(500_000).status() == 409
     expect admin().get("/claims").int_at("items.size") == 0
+  })
+}
+
+test "while the database is down, a claim gets 503 and not a refusal, and afterward it's granted" {
+  with_server(() => {
+    ann = add_desk("ann")
+    set_peer("sql", :down)
+    expect ann.ask(500_000).status() == 503
+    expect admin().get("/blockers?frequency_khz=500000").status() == 503
+    expect admin().get("/healthz").status() == 200
+
+    set_peer("sql", :ok)
+    wait(10s)
+    expect ann.outcome(500_000) == "granted"
   })
 }
 
