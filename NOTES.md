@@ -12,6 +12,16 @@
   that no microphone loses its frequency unnoticed.
 - **Are there carriers that nobody claimed,** such as a TV station? The spec's database has none,
   so "in use on site" means the active claims of every stage.
+- **Should one engineer be limited?** The spec sets no limit, so there's none but the site's 500
+  claims. One engineer can take them all, and the idempotency keys of their writes are kept for a
+  day, at about 0.5 KB each. A quota for each stage and a rate limit would stop that, but need the
+  owner's figures.
+- **Is every coordinator fully trusted?** Here they are. One can add coordinators, and can issue an
+  engineer's token and claim with it. What they've issued outlasts their own token, so after a leak,
+  check the accounts and replace their tokens. The alternative is that only the admin issues them.
+- **Must ending a token also stop a read that's under way?** A read is only checked as it arrives.
+  So by sending one slowly, a caller can see data from some seconds after their token ended.
+  Checking again would cost each read another query.
 
 ## Rules that must always hold
 1. No two frequencies in use are closer than the spacing, whichever stages they're on.
@@ -42,6 +52,8 @@
 - A refusal tells an engineer which rule failed, and not whose claims are in the way.
 - A frequency that's in use is blocked by its holder alone. Blockers take no account of bands.
 - A site holds at most 500 active claims, which is the exception to rule 5.
-- Stage names are unique, and a name has up to 100 characters. Stages and accounts can't be renamed
-  or deleted, and an account's role is fixed.
+- Stage names are unique as they're spelled, so "Main" and "main " are two stages. A name has up to
+  100 characters. Stages and accounts can't be renamed or deleted, and an account's role is fixed.
+- A retry under an idempotency key gets the first reply, even if its band has since been withdrawn.
+  But a claim's retry gets 409 once that claim is released.
 - The admin's token can only be changed by its setting.

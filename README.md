@@ -50,8 +50,9 @@ Frequencies are whole kilohertz, from 1 to 100,000,000. Each route takes a beare
 | `GET /blockers?frequency_khz=` | coordinator | Lists the claims in the way, with their stages and engineers, and the reasons |
 
 A list is `{items, next}`: pass `next` as `?after=` for the following page. An error is `{error}`,
-with a `code` too where the table names one. To retry a write safely, send it with an
-`Idempotency-Key` header. `GET /healthz` needs no token.
+and most 409s have a `code` too. To retry a write safely, send it with an `Idempotency-Key` header.
+A request for a token ignores that, and issues a new one each time. `GET /healthz` needs no token,
+and stays 200 while the database is down.
 
 ## What's proved
 These hold for all frequencies and limits, in any call that returns.
@@ -106,6 +107,7 @@ interfere, so release those through the earlier build first.
   test/festival.py also races 32 engineers across two real copies of the server, removes busy
   engineers, revokes a coordinator who keeps renewing their token, and fills the site.
 - Sign-in, and who may see and change what.
+- That a claim or a question about blockers gets 503 while the database is down.
 - That an engineer is sent the same replies, refusals included, whichever other stage holds a
   frequency. How long they take isn't compared.
 
