@@ -63,8 +63,8 @@ These hold for all frequencies and limits, in any call that returns.
 - Going by what the same transaction read, a claim is only saved if it's in band and keeps a clean
   site clean, and new limits only if the site is clean under them. No two claims rely on one read,
   and no transaction both adds a claim and sets the limits.
-- Their handlers succeed just when they've sent the claim or the limits to be saved, and answer with
-  that claim or those limits.
+- Unless the database fails, their handlers succeed just when they've sent the claim or the limits
+  to be saved, and answer with that claim or those limits.
 - Once its engineer is let in, a claim is only refused if it's out of band, the site wouldn't be
   clean with it, the site has 500 claims already, or the database fails or refuses to save it.
   Likewise, a coordinator's limits are sent to be saved whenever the site is clean under them.
@@ -72,7 +72,7 @@ These hold for all frequencies and limits, in any call that returns.
   too close and every phantom that the frequency would cause or suffer. It shows each phantom's
   carriers and frequency correctly, and repeats nothing if the rows that it was given don't.
 - Without the carriers that the search for blockers names, a clean site has room for that frequency.
-- Nothing is written until the same transaction has checked the caller's token again. That the
+- No handler writes until the same transaction has checked the caller's token again. That the
   check refuses a revoked token, and makes a revocation wait, is only tested.
 
 The proofs stop at the SQL. They know which functions were called and with what, but not which rows
