@@ -3,7 +3,10 @@
 An HTTP service on Postgres where a festival's sound engineers claim wireless microphone
 frequencies. A claim is granted only if it's in a band approved for its stage and leaves the site
 *clean*: all carriers, on all stages, keep the spacing, and no third-order phantom (`2a − b` or
-`a + b − c`) lands within the margin of another carrier. NOTES.md has the open questions.
+`a + b − c`) lands within the margin of another carrier. NOTES.md has the rules.
+
+**Take care on a site that mixes VHF and UHF.** A phantom below zero isn't folded back. So 170, 520
+and 180 MHz are all granted, though a real 2 × 170 − 520 mix radiates at 180 MHz.
 
 ## Running it
 Build it with `stet release`, which writes the server to out/. It needs Postgres 14 or later, and
@@ -44,10 +47,13 @@ Frequencies are whole kilohertz, from 1 to 100,000,000. Each route takes a beare
 | `DELETE /stages/:id/bands/:id` | coordinator | Withdraws a band, or is 409 if a claim needs it |
 | `GET /limits` | anyone signed in | Shows `{spacing_khz, margin_khz}`, at first 300 and 100 |
 | `PUT /limits` | coordinator | Sets both, or is 409 `claims_conflict` if active claims would break them |
-| `POST /stages/:id/claims` | its engineers | Claims `{frequency_khz}`, or is 409 `out_of_band`, `too_close`, `intermodulation` or `site_full` |
+| `POST /stages/:id/claims` | its engineers | Claims `{frequency_khz, label}`, or is 409 `out_of_band`, `too_close`, `intermodulation` or `site_full` |
 | `GET /claims?stage_id=` | anyone signed in | Lists the active claims of the stages that they see, or of one |
 | `DELETE /claims/:id` | its stage's engineers, coordinator | Releases it |
 | `GET /blockers?frequency_khz=` | coordinator | Lists the claims in the way, with their stages and engineers, and the reasons |
+
+A `label`, such as "Lead vocal", is optional. Like a name, it has 1 to 100 characters and can't be
+blank, but it needn't be unique. Every claim and blocker shows one, which is null if it has none.
 
 A list is `{items, next}`: pass `next` as `?after=` for the following page. An error is `{error}`,
 and most 409s have a `code` too. To retry a write safely, send it with an `Idempotency-Key` header.

@@ -12,14 +12,17 @@ pub fn add_routes(edit router: http.Router<Login>) { router.query("GET /blockers
 
 data Wanted is http.Query { frequency_khz: Khz }
 
-data Holder is Json, Row {
+data Holder is Row {
   claim_id: Int,
   frequency_khz: Khz,
   stage_id: Int,
   stage_name: Text,
   engineer_id: Int,
   engineer_name: Text,
+  label: Text?,
 }
+
+Holder is Json { writes_null = true }
 
 data Phantom is Json { added_khz: [Khz; 2], subtracted_khz: Khz, phantom_khz: Int, victim_khz: Khz }
 
@@ -87,7 +90,7 @@ fn report_on(current: Site, holders: [Holder], wanted: Khz) -> Report {
 fn load_holders(edit tx: Tx, coordinator: Coordinator) -> List<Holder> {
   tx.all<Holder>("""
     select claim.id as claim_id, claim.frequency_khz, claim.stage_id, stage.name as stage_name,
-      claim.engineer_id, account.name as engineer_name
+      claim.engineer_id, account.name as engineer_name, claim.label
     from {access.all_claims(coordinator)}
       join {access.all_stages(coordinator)} on stage.id = claim.stage_id
       join {access.all_accounts(coordinator)} on account.id = claim.engineer_id

@@ -32,7 +32,7 @@ test "a blocker comes with its stage and its engineer" {
     reply = ask_about(500_100)
     expect reply.json_at("blockers")
       == `[{"claim_id":1,"frequency_khz":500000,"stage_id":2,"stage_name":"bo's stage",`
-        + `"engineer_id":3,"engineer_name":"bo"}]`
+        + `"engineer_id":3,"engineer_name":"bo","label":null}]`
     expect reply.json_at("too_close_khz") == "[500000]"
 
     expect bo.client.delete("/claims/1").status() == 204
@@ -91,9 +91,9 @@ test "a blocker names the engineer who claimed it, even once they've left or los
     expect cy.outcome(500_400) == "granted" and bo.outcome(500_000) == "granted"
 
     both = `[{"claim_id":2,"frequency_khz":500000,"stage_id":2,"stage_name":"bo's stage",`
-      + `"engineer_id":3,"engineer_name":"bo"},`
+      + `"engineer_id":3,"engineer_name":"bo","label":null},`
       + `{"claim_id":1,"frequency_khz":500400,"stage_id":2,"stage_name":"bo's stage",`
-      + `"engineer_id":4,"engineer_name":"cy"}]`
+      + `"engineer_id":4,"engineer_name":"cy","label":null}]`
     expect ask_about(500_200).json_at("blockers") == both
 
     // In the end the stage has no engineers.

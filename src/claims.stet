@@ -8,7 +8,7 @@ import server/row
 import server/row_ids { Id }
 import server/verbs { Verbs }
 import ./access { Claims, Login, StageEngineer }
-import ./inputs { Paging }
+import ./inputs { Name, Paging }
 import ./site
 import ./spectrum { Band, Khz, Refusal }
 
@@ -23,13 +23,16 @@ pub fn add_routes(edit router: http.Router<Login>) {
 }
 
 // With an Id, a repeat of a request gets 409 once its claim is released, and not the old grant.
-data Claim is Json, Row {
+data Claim is Row {
   id: Id<Claims>,
   stage_id: Int,
   engineer_id: Int,
   frequency_khz: Khz,
   claimed_at: Moment,
+  label: Text?,
 }
+
+Claim is Json { writes_null = true }
 
 data Filter is http.Query { stage_id: Int? = none }
 
@@ -39,7 +42,7 @@ fn list_claims(user: MaybeStaff<Login>, filter: Filter, paging: Paging) -> Page<
   db.page<Claim>(rows, "frequency_khz", paging.page())
 }
 
-data NewClaim is Json { frequency_khz: Khz }
+data NewClaim is Json { frequency_khz: Khz, label: Name? }
 
 // The transaction is serializable, and reads every carrier before it adds one. So if another claim
 // commits in between, this one runs again and sees it.
@@ -48,8 +51,11 @@ fn request_claim(engineer: StageEngineer, edit tx: Tx, new: NewClaim) -> Created
   claim never uses Db except [site.load, load_bands, save_claim]
 
   // What's saved is what was asked for, and only while the site is under the quota in NOTES.md.
-  claim before save_claim(_, _, khz) {
-    khz == new.frequency_khz and last site.load returned current and current.carriers.size < 500
+  claim before save_claim(_, _, khz, label) {
+    khz == new.frequency_khz
+      and label == new.label
+      and last site.load returned current
+      and current.carriers.size < 500
   }
 
   // Unless the database fails, a claim is only refused if it would break a rule.
@@ -77,17 +83,17 @@ fn request_claim(engineer: StageEngineer, edit tx: Tx, new: NewClaim) -> Created
     fail error.conflict("the site already has {max_claims} active claims", code: "site_full")
   }
 
-  Created(save_claim(edit tx, engineer, new.frequency_khz))
+  Created(save_claim(edit tx, engineer, new.frequency_khz, new.label))
 }
 
 fn load_bands(edit tx: Tx, engineer: StageEngineer) -> List<Band> {
   tx.all<Band>("select low_khz, high_khz from {access.stage_bands(engineer)}")
 }
 
-fn save_claim(edit tx: Tx, engineer: StageEngineer, frequency_khz: Khz) -> Claim {
+fn save_claim(edit tx: Tx, engineer: StageEngineer, frequency_khz: Khz, label: Name?) -> Claim {
   row.required(tx.execute_one<Claim>("""
-    insert into {access.stage_claims(engineer)} (stage_id, engineer_id, frequency_khz)
-    values ({engineer.stage_id}, {engineer.id}, {frequency_khz}) returning *
+    insert into {access.stage_claims(engineer)} (stage_id, engineer_id, frequency_khz, label)
+    values ({engineer.stage_id}, {engineer.id}, {frequency_khz}, {label}) returning *
     """))
 }
 

@@ -1,6 +1,7 @@
+import json
 import tasks
 import server/db
-import server/scenarios { kill, set_peer, start, wait }
+import server/scenarios { Reply, kill, set_peer, start, wait }
 import server/test_db
 import server/two_worlds
 import ./helpers {
@@ -24,6 +25,41 @@ test "an engineer claims a frequency, which is free again once it's released" {
     path = "/claims/{granted.int_at("id")}"
     expect ann.client.delete(path).status() == 204 and ann.client.delete(path).status() == 404
     expect bo.outcome(500_000) == "granted"
+  })
+}
+
+fn ask_with_label(desk: Desk, khz: Int, label_json: Str) -> Reply {
+  desk.client.post(
+    "/stages/{desk.stage_id}/claims",
+    "\{\"frequency_khz\":{khz},\"label\":{label_json}}",
+  )
+}
+
+test "a claim may have a label, which needn't be unique, and it's null otherwise" {
+  with_server(() => {
+    ann = add_desk("ann")
+    for khz in [500_000, 501_000] {
+      expect ask_with_label(ann, khz, `"Lead vocal"`).text_at("label") == "Lead vocal"
+    }
+
+    expect ann.ask(510_000).json_at("label") == "null"
+    expect ask_with_label(ann, 530_000, "null").json_at("label") == "null"
+
+    listed = ann.client.get("/claims")
+    expect listed.text_at("items.1.label") == "Lead vocal"
+      and listed.json_at("items.2.label") == "null"
+    expect admin().get("/blockers?frequency_khz=500100").text_at("blockers.0.label") == "Lead vocal"
+  })
+}
+
+test "a label follows the rule for names" {
+  with_server(() => {
+    ann = add_desk("ann")
+    for label in ["", " ", "é".repeat(101), "a\u{0}b"] {
+      expect ask_with_label(ann, 500_000, json.quote(label)).status() == 400
+    }
+
+    expect ask_with_label(ann, 500_000, json.quote("é".repeat(100))).status() == 201
   })
 }
 

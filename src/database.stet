@@ -155,5 +155,8 @@ pub Migrations is db.Schema {
           where assignment.stage_id = new.stage_id and assignment.engineer_id = new.engineer_id)
         """,
     ),
+
+    // An older build doesn't show labels, and its own claims have none.
+    db.step("add_claim_label", "alter table claim add column label text").ignorable(),
   ]
 }

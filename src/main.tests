@@ -27,6 +27,8 @@ test "an upgrade keeps the claims of a clean site" {
   steps = database.Migrations.steps[..first_release]
   test_db.run(main, steps, settings: [admin_setting], inserts: [earlier_claims], () => {
     expect admin().get("/claims").int_at("items.size") == 3
+    expect admin().get("/claims").json_at("items.0.label") == "null"
+    expect admin().get("/blockers?frequency_khz=500000").json_at("blockers.0.label") == "null"
   })
 }
 
