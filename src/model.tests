@@ -41,3 +41,50 @@ pub fn model_phantoms(carriers: [Int], margin: Int) -> List<List<Int>> {
 
   found
 }
+
+// ## Racks
+
+pub data ModelMic { low: Int, high: Int, step: Int }
+
+// A microphone is named by its place in the list, from 1.
+pub type ModelRack = granted(List<Int>) | out_of_band(Int) | no_room(Int)
+
+fn ModelMic.tunings(self) -> List<Int> {
+  var tunings = List<Int>(), khz = @low
+  while khz <= @high {
+    tunings.push(khz)
+    khz += @step
+  }
+
+  tunings
+}
+
+fn is_within(ranges: [(Int, Int)], khz: Int) -> Bool {
+  ranges.any(((low, high)) => low <= khz <= high)
+}
+
+// `carriers` leaves out the claims that the rack replaces.
+pub fn model_rack(
+  carriers: [Int],
+  spacing: Int,
+  margin: Int,
+  bands: [(Int, Int)],
+  mics: [ModelMic],
+  avoid: [(Int, Int)],
+) -> ModelRack {
+  var on_air = copy carriers, given = List.filled(mics.size, 0)
+  var waiting = List.filled_by(mics.size, at => Int(at))
+  while waiting.find_min_by(at => mics[at].tunings().size) is some(next) {
+    at = waiting.remove(next)
+    tunings = mics[at].tunings()
+    if not tunings.any(khz => is_within(bands, khz)) { return :out_of_band(at + 1) }
+    given[at] = tunings.first_where(khz => {
+      is_within(bands, khz)
+        and not is_within(avoid, khz)
+        and model_is_clean(on_air + [khz], spacing, margin)
+    }) else return :no_room(at + 1)
+    on_air.push(given[at])
+  }
+
+  :granted(given)
+}
