@@ -84,18 +84,36 @@ pub check StageEngineer { pub readonly id: Int, pub readonly stage_id: Int }
 
 pub data OnStage { stage_id: Int }
 
+fn not_on_crew() -> error.Error { error.forbidden("you aren't one of that stage's engineers") }
+
 pub StageEngineer is verbs.Caller<Login> {
   checks = ["still has the token", "works the stage"]
 
   fn admit(take by: SignedIn<Login>, given: OnStage, edit tx: Tx) -> StageEngineer {
     hold_token(edit tx, by.id)
-    if not hold_stages(edit tx, by).has(given.stage_id) {
-      fail error.forbidden("you aren't one of that stage's engineers")
-    }
-
+    if not hold_stages(edit tx, by).has(given.stage_id) { fail not_on_crew() }
     StageEngineer { id: by.id.account_id, stage_id: given.stage_id }
   }
 }
+
+// Someone who may see the bands and claims of the stage in the request's path: one of its
+// engineers, or a coordinator. It takes no locks, so it's only for reads.
+pub check StageViewer { pub readonly stage_id: Int }
+
+pub StageViewer is verbs.Caller<Login> {
+  checks = ["works the stage or is a coordinator"]
+  may_write = false
+
+  fn admit(take by: MaybeStaff<Login>, given: OnStage, edit tx: Tx) -> StageViewer {
+    if tx.one<Int>("select id from {visible_stages(by)} where id = {given.stage_id}") is none {
+      fail if by.staff is none { not_on_crew() } else { error.not_found() }
+    }
+
+    StageViewer { stage_id: given.stage_id }
+  }
+}
+
+pub fn StageEngineer.viewer(self) -> StageViewer { StageViewer { stage_id: @stage_id } }
 
 // ## Accounts
 
@@ -172,8 +190,8 @@ pub fn visible_bands(user: MaybeStaff<Login>) -> sql.Rows<Bands> {
   Bands.rows().where("stage_id in (select stage.id from {visible_stages(user)})").read_only()
 }
 
-pub fn stage_bands(engineer: StageEngineer) -> sql.Rows<Bands> {
-  Bands.rows().where("stage_id = {engineer.stage_id}").read_only()
+pub fn stage_bands(viewer: StageViewer) -> sql.Rows<Bands> {
+  Bands.rows().where("stage_id = {viewer.stage_id}").read_only()
 }
 
 // ## Limits
@@ -202,6 +220,10 @@ pub Claims is row_ids.Table {
 }
 
 pub fn all_claims(_: Coordinator) -> sql.Rows<Claims> { Claims.rows().read_only() }
+
+pub fn viewed_claims(viewer: StageViewer) -> sql.Rows<Claims> {
+  Claims.rows().where("stage_id = {viewer.stage_id}").read_only()
+}
 
 pub fn stage_claims(engineer: StageEngineer) -> sql.Writable<Claims, sql.Everyone> {
   Claims.rows().restrict_to("stage_id = {engineer.stage_id}")

@@ -14,12 +14,22 @@ fn claim_two_frequencies(desk: Desk) {
   }
 }
 
+// The test can't make up a rack that has every field.
+fn try_a_rack(desk: Desk) {
+  mic = `{"low_khz":600000,"high_khz":700000,"step_khz":1000}`
+  noise = `{"low_khz":1,"high_khz":2}`
+  held = desk.client.get("/claims").int_at("items.0.id")
+  body = "\{\"mics\":[{mic},{mic}],\"avoid\":[{noise}],\"replaces\":[{held}]}"
+  expect desk.client.post("/stages/{desk.stage_id}/racks/preview", body).status() == 200
+}
+
 // Each "customer" is one stage's crew.
 fn set_up_stage(name: Str) -> Customer {
   expect put_limits(300, 100).status() == 200
   desk = add_desk(name)
   leaver = add_engineer("{name}'s relief", desk.stage_id)
   claim_two_frequencies(desk)
+  try_a_rack(desk)
   Customer {
     people: [desk.client],
     staff: [admin()],

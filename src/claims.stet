@@ -7,14 +7,14 @@ import server/http { Created, MaybeStaff }
 import server/row
 import server/row_ids { Id }
 import server/verbs { Verbs }
-import ./access { Claims, Login, StageEngineer }
-import ./inputs { Name, Paging }
+import ./access { Claims, Login, StageEngineer, StageViewer }
+import ./inputs { Label, Paging }
 import ./site
 import ./spectrum { Band, Khz, Refusal }
 
 // This quota bounds the work of a check. With a margin of just 10 kHz, so many carriers would need
 // over 1 GHz of spectrum.
-const max_claims = 500
+pub const max_claims = 500
 
 pub fn add_routes(edit router: http.Router<Login>) {
   router.read("GET /claims", list_claims)
@@ -42,7 +42,7 @@ fn list_claims(user: MaybeStaff<Login>, filter: Filter, paging: Paging) -> Page<
   db.page<Claim>(rows, "frequency_khz", paging.page())
 }
 
-data NewClaim is Json { frequency_khz: Khz, label: Name? }
+data NewClaim is Json { frequency_khz: Khz, label: Label? }
 
 // The transaction is serializable, and reads every carrier before it adds one. So if another claim
 // commits in between, this one runs again and sees it.
@@ -77,7 +77,7 @@ fn request_claim(engineer: StageEngineer, edit tx: Tx, new: NewClaim) -> Created
   }
 
   current = site.load(edit tx)
-  bands = load_bands(edit tx, engineer)
+  bands = load_bands(edit tx, engineer.viewer())
   if current.refusal(bands, new.frequency_khz) is some(refusal) { fail refused(refusal) }
   if current.carriers.size >= max_claims {
     fail error.conflict("the site already has {max_claims} active claims", code: "site_full")
@@ -86,11 +86,11 @@ fn request_claim(engineer: StageEngineer, edit tx: Tx, new: NewClaim) -> Created
   Created(save_claim(edit tx, engineer, new.frequency_khz, new.label))
 }
 
-fn load_bands(edit tx: Tx, engineer: StageEngineer) -> List<Band> {
-  tx.all<Band>("select low_khz, high_khz from {access.stage_bands(engineer)}")
+pub fn load_bands(edit tx: Tx, viewer: StageViewer) -> List<Band> {
+  tx.all<Band>("select low_khz, high_khz from {access.stage_bands(viewer)}")
 }
 
-fn save_claim(edit tx: Tx, engineer: StageEngineer, frequency_khz: Khz, label: Name?) -> Claim {
+fn save_claim(edit tx: Tx, engineer: StageEngineer, frequency_khz: Khz, label: Label?) -> Claim {
   row.required(tx.execute_one<Claim>("""
     insert into {access.stage_claims(engineer)} (stage_id, engineer_id, frequency_khz, label)
     values ({engineer.stage_id}, {engineer.id}, {frequency_khz}, {label}) returning *

@@ -15,6 +15,7 @@ import ./bands
 import ./blockers
 import ./claims
 import ./database
+import ./racks
 import ./site
 import ./spectrum
 import ./stages
@@ -77,6 +78,7 @@ fn add_routes(edit router: http.Router<Login>) {
   bands.add_routes(edit router)
   site.add_routes(edit router)
   claims.add_routes(edit router)
+  racks.add_routes(edit router)
   blockers.add_routes(edit router)
   router.health("/healthz", () => true)
 }

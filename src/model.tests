@@ -83,6 +83,7 @@ pub fn model_rack(
         and not is_within(avoid, khz)
         and model_is_clean(on_air + [khz], spacing, margin)
     }) else return :no_room(at + 1)
+
     on_air.push(given[at])
   }
 

@@ -1,11 +1,11 @@
 // Chooses a frequency for each of a rack's microphones, as a function of plain values.
 import json { Json }
-import ./inputs { Name }
+import ./inputs { Label }
 import ./sieve { Sieve }
 import ./spectrum { Band, Khz, Site }
 
 // It tunes to `low_khz` and each step above that, up to and including `high_khz`.
-pub data Mic is Json { low_khz: Khz, high_khz: Khz, step_khz: Khz, label: Name? = none }
+pub data Mic is Json { low_khz: Khz, high_khz: Khz, step_khz: Khz, label: Label? = none }
   where low_khz <= high_khz and (high_khz - low_khz) / step_khz < 20_000,
     "must have 1 to 20,000 tunings, from low_khz up to high_khz"
 

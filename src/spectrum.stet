@@ -18,6 +18,10 @@ pub data Band is Row { low_khz: Khz, high_khz: Khz }
 // The frequencies in use on all stages, in any order.
 pub data Site { limits: Limits, carriers: List<Khz> }
 
+pub fn Site.without(self, released: [Khz]) -> Site {
+  Site { limits: @limits, carriers: @carriers.filter(carrier => not released.has(carrier)) }
+}
+
 // ## The rules, in the spec's words
 // Only claims use these. The code below has its own arithmetic, and is proved to agree with them.
 
