@@ -15,12 +15,14 @@ fn claim_two_frequencies(desk: Desk) {
 }
 
 // The test can't make up a rack that has every field.
-fn try_a_rack(desk: Desk) {
-  mic = `{"low_khz":600000,"high_khz":700000,"step_khz":1000}`
+fn try_a_rack(desk: Desk, name: Str) {
+  mic = "\{\"low_khz\":600000,\"high_khz\":700000,\"step_khz\":1000,\"label\":\"{name}'s vocal\"}"
   noise = `{"low_khz":1,"high_khz":2}`
-  held = desk.client.get("/claims").int_at("items.0.id")
+  listed = desk.client.get("/claims")
+  held = "{listed.int_at("items.0.id")},{listed.int_at("items.1.id")}"
   body = "\{\"mics\":[{mic},{mic}],\"avoid\":[{noise}],\"replaces\":[{held}]}"
   expect desk.client.post("/stages/{desk.stage_id}/racks/preview", body).status() == 200
+  expect desk.client.post("/stages/{desk.stage_id}/racks", body).status() == 201
 }
 
 // Each "customer" is one stage's crew.
@@ -29,7 +31,7 @@ fn set_up_stage(name: Str) -> Customer {
   desk = add_desk(name)
   leaver = add_engineer("{name}'s relief", desk.stage_id)
   claim_two_frequencies(desk)
-  try_a_rack(desk)
+  try_a_rack(desk, name)
   Customer {
     people: [desk.client],
     staff: [admin()],

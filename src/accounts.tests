@@ -81,6 +81,12 @@ const writes: List<(Role, Text, Text, Text)> = [
   (:coordinator, "DELETE", "/claims/1", `{}`),
   (:engineer, "DELETE", "/claims/1", `{}`),
   (:engineer, "POST", "/stages/1/claims", `{"frequency_khz":510000}`),
+  (
+    :engineer,
+    "POST",
+    "/stages/1/racks",
+    `{"mics":[{"low_khz":510000,"high_khz":510000,"step_khz":1}],"replaces":[1]}`,
+  ),
 ]
 
 fn saved_rows() -> List<List<Text?>> {

@@ -23,7 +23,7 @@ pub fn add_routes(edit router: http.Router<Login>) {
 }
 
 // With an Id, a repeat of a request gets 409 once its claim is released, and not the old grant.
-data Claim is Row {
+pub data Claim {
   id: Id<Claims>,
   stage_id: Int,
   engineer_id: Int,
@@ -32,7 +32,8 @@ data Claim is Row {
   label: Text?,
 }
 
-Claim is Json { writes_null = true }
+pub Claim is Row
+pub Claim is Json { writes_null = true }
 
 data Filter is http.Query { stage_id: Int? = none }
 

@@ -53,7 +53,7 @@ claim before Db.write inside db.change { access.hold_token returned _ }
 
 // Of the functions that write, no others can get a table in which to change the claims or the
 // limits.
-claim never uses access.stage_claims except [claims.save_claim]
+claim never uses access.stage_claims except [claims.save_claim, racks.save_rack]
 claim never uses access.releasable_claims except [claims.release]
 claim never uses access.limits_to_set except [site.save_limits]
 
@@ -70,6 +70,7 @@ claim never uses Db.write except [
   site.save_limits,
   claims.save_claim,
   claims.release,
+  racks.save_rack,
 ]
 
 fn add_routes(edit router: http.Router<Login>) {

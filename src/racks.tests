@@ -39,6 +39,7 @@ fn rack_of(count: Size, each_mic: SentMic = wide) -> SentRack {
 
 // What a rack of four wide microphones gets on an empty site, and what the next one gets.
 const first_four: List<Int> = [470_000, 470_300, 470_725, 471_275]
+const next_four: List<Int> = [472_125, 473_225, 474_750, 477_000]
 
 fn Desk.preview(self, rack: SentRack) -> Reply {
   @client.post("/stages/{@stage_id}/racks/preview", json.encode(rack))
@@ -49,12 +50,27 @@ fn previewed(reply: Reply) -> List<Int> {
   List.filled_by(reply.int_at("frequencies_khz.size"), i => reply.int_at("frequencies_khz.{i}"))
 }
 
+fn Desk.request(self, rack: SentRack) -> Reply {
+  @client.post("/stages/{@stage_id}/racks", json.encode(rack))
+}
+
+fn frequencies_in(reply: Reply, list: Str) -> List<Int> {
+  List.filled_by(reply.int_at("{list}.size"), i => reply.int_at("{list}.{i}.frequency_khz"))
+}
+
+fn granted(reply: Reply) -> List<Int> {
+  expect reply.status() == 201
+  frequencies_in(reply, "claims")
+}
+
 fn refusal(reply: Reply) -> Text {
   expect reply.status() == 409
   "{reply.text_at("code")}: {reply.text_at("error")}"
 }
 
 fn all_claims() -> Text { admin().get("/claims").json_at("items") }
+
+fn on_air() -> List<Int> { frequencies_in(admin().get("/claims"), "items") }
 
 // ## Previews
 
@@ -101,6 +117,118 @@ test "a preview counts the claims that it replaces as gone, but doesn't release 
   })
 }
 
+// ## Grants
+
+test "a rack's claims are ordinary ones, with their labels" {
+  at_festival((ann, bob) => {
+    reply =
+      ann.request(SentRack { mics: [SentMic { ..wide, label: "Lead vocal" }, wide, wide, wide] })
+    expect granted(reply) == first_four and reply.json_at("claims") == all_claims()
+    expect reply.int_at("claims.3.stage_id") == ann.stage_id
+    expect reply.int_at("claims.3.engineer_id") == ann.id
+    for i in 1..4 { expect reply.json_at("claims.{i}.label") == "null" }
+
+    blockers = admin().get("/blockers?frequency_khz=470100")
+    expect blockers.int_at("blockers.0.frequency_khz") == 470_000
+    expect blockers.text_at("blockers.0.label") == "Lead vocal"
+
+    expect granted(bob.request(rack_of(4))) == next_four
+    expect ann.client.delete("/claims/{reply.int_at("claims.0.id")}").status() == 204
+    expect on_air() == first_four[1..] + next_four
+  })
+}
+
+test "only a stage's engineers request a rack for it" {
+  at_festival((ann, bob) => {
+    for client in [bob.client, admin()] {
+      expect Desk { ..ann, client }.request(rack_of(4)).status() == 403
+    }
+
+    expect all_claims() == "[]"
+  })
+}
+
+test "a rack's claims and labels are in the order listed, whichever was placed first" {
+  at_festival((ann, _) => {
+    labels = ["NULL", `{"a\b",é}`]  // Each means something in an array of Postgres's.
+    reply = ann.request(SentRack {
+      mics: [
+        SentMic { ..wide, label: labels[0] },
+        SentMic { ..mic(470_100, 470_100, 25), label: labels[1] },
+      ],
+    })
+
+    expect granted(reply) == [470_400, 470_100]
+    for i, label in labels { expect reply.text_at("claims.{i}.label") == label }
+  })
+}
+
+test "a microphone needs a tuning in the stage's bands, and may have others outside them" {
+  at_festival((ann, _) => {
+    expect refusal(ann.request(rack_of(1, mic(460_000, 469_999, 25))))
+      == "out_of_band: microphone 1 can't tune to a band approved for this stage"
+    expect granted(ann.request(rack_of(2, mic(469_990, 471_000, 125)))) == [470_115, 470_490]
+  })
+}
+
+test "a rack is refused whole if its last microphone doesn't fit" {
+  at_festival((ann, _) => {
+    expect refusal(ann.request(rack_of(27))) == "no_room: no room was found for microphone 27"
+    expect all_claims() == "[]"
+    expect granted(ann.request(rack_of(26)))[25] == 598_025
+  })
+}
+
+// ## Changeovers
+
+test "a rack only replaces its own stage's claims, and any other id gets the same 404" {
+  at_festival((ann, bob) => {
+    (own, others) = (ann.ask(510_000).int_at("id"), bob.ask(500_000).int_at("id"))
+    before = all_claims()
+    if each(false, true) {  // It doesn't help that she works the other stage too.
+      expect admin().put("/stages/{bob.stage_id}/engineers/{ann.id}", "").status() == 204
+    }
+
+    for id in [others, 99, -1, Int.max_value()] {
+      rack = SentRack { mics: [wide], replaces: [own, id] }
+      for reply in [
+        ann.request(rack),
+        ann.preview(rack),
+        Desk { ..ann, client: admin() }.preview(rack),
+      ] {
+        expect reply.status() == 404 and reply.body == `{"error":"it wasn't found"}`
+      }
+    }
+
+    expect all_claims() == before
+  })
+}
+
+test "a replaced claim is kept if the rack is refused, and released if it's granted" {
+  at_festival((ann, _) => {
+    replaces: List<Int> = [ann.ask(500_000).int_at("id")]
+    (before, narrow) = (all_claims(), mic(470_000, 471_000, 25))
+    expect refusal(ann.request(SentRack { ..rack_of(4, narrow), replaces }))
+      == "no_room: no room was found for microphone 4"
+    expect all_claims() == before
+
+    expect granted(ann.request(SentRack { ..rack_of(3, narrow), replaces })) == first_four[..3]
+    expect on_air() == first_four[..3]
+  })
+}
+
+test "a rack may take the frequency of a colleague's claim that it replaces, under a new id" {
+  at_festival((ann, _) => {
+    cy = add_engineer("cy", ann.stage_id)
+    id = Desk { ..ann, client: cy.client }.ask(470_000).int_at("id")
+    reply = ann.request(SentRack { mics: [wide], replaces: [id] })
+    expect granted(reply) == [470_000] and reply.int_at("claims.0.id") != id
+    expect reply.json_at("claims") == all_claims()
+  })
+}
+
+// ## Limits on a request
+
 const malformed: List<SentRack> = [
   rack_of(0),
   rack_of(33),
@@ -121,7 +249,9 @@ const malformed: List<SentRack> = [
 
 test "a malformed rack gets 400" {
   at_festival((ann, _) => {
-    for rack in malformed { expect ann.preview(rack).status() == 400 }
+    for rack in malformed {
+      expect ann.preview(rack).status() == 400 and ann.request(rack).status() == 400
+    }
   })
 }
 
