@@ -1,6 +1,6 @@
 import server/access_test { Customer }
 import server/scenarios
-import ./helpers { Desk, add_desk, add_engineer, admin, put_limits, with_server }
+import ./helpers { Desk, add_band, add_desk, add_engineer, admin, put_limits, with_server }
 
 with scenarios
 
@@ -14,15 +14,21 @@ fn claim_two_frequencies(desk: Desk) {
   }
 }
 
-// The test can't make up a rack that has every field.
+// The test can't make up a rack that has every field. It sets up many stages, so this one has a
+// band of its own, and is released, to leave room for their claims.
 fn try_a_rack(desk: Desk, name: Str) {
-  mic = "\{\"low_khz\":600000,\"high_khz\":700000,\"step_khz\":1000,\"label\":\"{name}'s vocal\"}"
+  expect add_band(desk.stage_id, 2_000_000, 3_000_000).status() == 201
+  mic = "\{\"low_khz\":2000000,\"high_khz\":3000000,\"step_khz\":1000,\"label\":\"{name}'s vocal\"}"
   noise = `{"low_khz":1,"high_khz":2}`
-  listed = desk.client.get("/claims")
-  held = "{listed.int_at("items.0.id")},{listed.int_at("items.1.id")}"
-  body = "\{\"mics\":[{mic},{mic}],\"avoid\":[{noise}],\"replaces\":[{held}]}"
-  expect desk.client.post("/stages/{desk.stage_id}/racks/preview", body).status() == 200
-  expect desk.client.post("/stages/{desk.stage_id}/racks", body).status() == 201
+  path = "/stages/{desk.stage_id}/racks"
+  first = desk.client.post(path, "\{\"mics\":[{mic},{mic}]}")
+  held = "{first.int_at("claims.0.id")},{first.int_at("claims.1.id")}"
+  body = "\{\"mics\":[{mic},{mic}],\"avoid\":[{noise},{noise}],\"replaces\":[{held}]}"
+  expect desk.client.post("{path}/preview", body).status() == 200
+  second = desk.client.post(path, body)
+  for i in 0..2 {
+    expect desk.client.delete("/claims/{second.int_at("claims.{i}.id")}").status() == 204
+  }
 }
 
 // Each "customer" is one stage's crew.

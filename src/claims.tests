@@ -144,13 +144,19 @@ test "an engineer can't tell which of two other stages is in their way" {
     _ = worlds.secretly_either(
       owner: admin(),
       outsiders: [bo.client],
-      () => ann.ask(500_000),
-      () => cy.ask(500_000),
+      () => ask_with_label(ann, 500_000, `"Lead vocal"`),
+      () => ask_with_label(cy, 500_000, `"Announcer"`),
     )
 
     expect bo.outcome(500_000) == "too_close" and bo.outcome(500_100) == "too_close"
     expect bo.outcome(501_000) == "intermodulation" and bo.outcome(504_000) == "intermodulation"
     expect bo.client.delete("/claims/2").status() == 404
+
+    mics = `"mics":[{"low_khz":500000,"high_khz":501000,"step_khz":1000}]`
+    for path in ["/stages/{bo.stage_id}/racks", "/stages/{bo.stage_id}/racks/preview"] {
+      expect bo.client.post(path, "\{{mics}}").text_at("code") == "no_room"
+      expect bo.client.post(path, "\{{mics},\"replaces\":[2]}").status() == 404
+    }
   })
 }
 
@@ -217,12 +223,17 @@ test "while the database is down, a claim gets 503 and not a refusal, and afterw
 
 // ## Races with an engineer's removal, or the end of a token
 
-// Ann has claim 1, and either adds another or releases it.
-type Act = claim | release
+// Ann has claim 1, and adds another, exchanges it for a rack of two, or releases it.
+type Act = claim | rack | release
 
 fn Act.send(self, ann: Desk) -> Int {
   match self {
     :claim => ann.ask(510_000).status()
+    :rack => {
+      mic = `{"low_khz":510000,"high_khz":511000,"step_khz":500}`
+      ann.client.post("/stages/{ann.stage_id}/racks", "\{\"mics\":[{mic},{mic}],\"replaces\":[1]}")
+        .status()
+    }
     :release => ann.client.delete("/claims/1").status()
   }
 }
@@ -238,14 +249,14 @@ fn remove_and_look(ann: Desk) -> Int {
 // Either Ann came first and the coordinator saw it, or she was refused. Nothing changes later.
 fn expect_in_order(act: Act, status: Int, seen: Int) {
   match act {
-    :claim => expect (status, seen) is (201, 2) | (403, 1)
+    :claim | :rack => expect (status, seen) is (201, 2) | (403, 1)
     :release => expect (status, seen) is (204, 0) | (404, 1)
   }
 
   expect count_claims() == seen
 }
 
-test "a claim or a release that races the engineer's removal comes before it, or is refused" {
+test "a claim, rack or release that races the engineer's removal comes before it, or is refused" {
   set_time_limit(120s)
   act = each(Act.all)
   with_server(() => {
@@ -268,7 +279,7 @@ fn stall_writes() {
   }
 }
 
-test "a claim or a release that's held up doesn't land after the engineer's removal is answered" {
+test "a claim, rack or release that's held up doesn't land after the engineer's removal is answered" {
   act = each(Act.all)
   with_server(() => {
     ann = add_desk("ann")
@@ -289,9 +300,10 @@ test "a claim or a release that's held up doesn't land after the engineer's remo
   })
 }
 
-test "a claim or a release that's held up doesn't land after its token's revocation is answered" {
+test "a claim, rack or release that's held up doesn't land after its token's revocation is answered" {
   (act, role, expected) = each(
     (Act.claim, "engineer", (201, 2)),
+    (Act.rack, "engineer", (201, 2)),
     (Act.release, "engineer", (204, 0)),
     (Act.release, "coordinator", (204, 0)),
   )

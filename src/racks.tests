@@ -1,5 +1,6 @@
+import tasks
 import server/scenarios { Reply }
-import ./helpers { Desk, add_band, add_engineer, add_stage, admin, with_server }
+import ./helpers { Desk, add_band, add_engineer, add_stage, admin, put_limits, with_server }
 
 with scenarios
 
@@ -224,6 +225,111 @@ test "a rack may take the frequency of a colleague's claim that it replaces, und
     reply = ann.request(SentRack { mics: [wide], replaces: [id] })
     expect granted(reply) == [470_000] and reply.int_at("claims.0.id") != id
     expect reply.json_at("claims") == all_claims()
+  })
+}
+
+// ## Retries
+
+fn Desk.with_key(self) -> Desk {
+  Desk { ..self, client: @client.with_header("idempotency-key", "k") }
+}
+
+test "a changeover's retry gets the first reply, though what it replaced is gone" {
+  at_festival((ann, _) => {
+    replaces: List<Int> = [ann.request(rack_of(4)).int_at("claims.1.id")]
+    rack = SentRack { mics: [wide], avoid: [range(470_000, 470_300)], replaces }
+    first = ann.with_key().request(rack)
+    expect granted(first) == [470_425] and on_air() == [470_000, 470_425, 470_725, 471_275]
+
+    before = all_claims()
+    again = ann.with_key().request(rack)
+    expect again.status() == 201 and again.body == first.body and all_claims() == before
+
+    expect ann.client.delete("/claims/{first.int_at("claims.0.id")}").status() == 204
+    expect ann.with_key().request(rack).status() == 409
+  })
+}
+
+test "a retry gets its rack even if a reply is lost, but not once any of it is released" {
+  set_time_limit(120s)
+  released = each(0, 2)
+  at_festival((ann, _) => {
+    _ = simulate(only: [:lost_reply], () => ann.with_key().request(rack_of(3)))
+    reply = ann.with_key().request(rack_of(3))
+    expect granted(reply) == first_four[..3] and reply.json_at("claims") == all_claims()
+
+    expect admin().delete("/claims/{reply.int_at("claims.{released}.id")}").status() == 204
+    expect ann.with_key().request(rack_of(3)).status() == 409 and on_air().size == 2
+  })
+}
+
+// ## Races
+
+test "two racks at once are both granted, as if they took turns" {
+  set_time_limit(120s)
+  at_festival((ann, bob) => {
+    racks =
+      simulate(only: [], () => tasks.map([ann, bob], desk => granted(desk.request(rack_of(4)))))
+    expect racks.sorted() == [first_four, next_four] and on_air() == first_four + next_four
+  })
+}
+
+test "a rack and a claim at once are answered as if they took turns" {
+  set_time_limit(120s)
+  at_festival((ann, bob) => {
+    (rack, single) = simulate(only: [], () => {
+      tasks.all(() => granted(ann.request(rack_of(2))), () => bob.outcome(470_000))
+    })
+
+    expect (rack, single) is ([470_000, 470_300], "too_close") | ([470_300, 470_725], "granted")
+  })
+}
+
+test "a rack that races tighter limits either keeps to them or has them refused" {
+  set_time_limit(120s)
+  at_festival((ann, _) => {
+    outcome = simulate(only: [], () => {
+      tasks.all(() => granted(ann.request(rack_of(2))), () => put_limits(500, 100).status())
+    })
+
+    expect outcome is ([470_000, 470_300], 409) | ([470_000, 470_500], 200)
+  })
+}
+
+test "of a rack and its band's withdrawal, just one succeeds" {
+  set_time_limit(120s)
+  at_festival((ann, _) => {
+    (rack, withdrawal) = simulate(only: [], () => {
+      tasks.all(
+        () => ann.request(rack_of(2)),
+        () => admin().delete("/stages/{ann.stage_id}/bands/1"),
+      )
+    })
+
+    expect (rack.status(), withdrawal.status(), on_air().size) is (201, 409, 2) | (409, 204, 0)
+    if rack.status() == 409 { expect rack.text_at("code") == "out_of_band" }
+  })
+}
+
+test "of two racks at once that replace the same claim, just one is granted" {
+  set_time_limit(120s)
+  at_festival((ann, _) => {
+    cy = Desk { ..ann, client: add_engineer("cy", ann.stage_id).client }
+    rack = SentRack { ..rack_of(2), replaces: [ann.ask(500_000).int_at("id")] }
+    statuses = simulate(only: [], () => tasks.map([ann, cy], desk => desk.request(rack).status()))
+    expect statuses.sorted() == [201, 404] and on_air() == first_four[..2]
+  })
+}
+
+test "nobody sees part of a changeover, even if it's cut short" {
+  set_time_limit(120s)
+  at_festival((ann, _) => {
+    rack = SentRack { ..rack_of(4), replaces: [ann.ask(500_000).int_at("id")] }
+    (reply, look) = simulate(() => tasks.all(() => ann.request(rack), () => admin().get("/claims")))
+    wholes: List<List<Int>> = [[500_000], first_four]
+    if look.end is :status(200) { expect wholes.has(frequencies_in(look, "items")) }
+    expect wholes.has(on_air())
+    if reply.end is :status(201) { expect on_air() == first_four }
   })
 }
 
