@@ -31,7 +31,8 @@ pub fn place(site: Site, bands: [Band], mics: [Mic], avoid: [Noise]) -> List<Khz
   for at in order {
     approved = keep_in_band(mics[at].tunings(), rising_bands)
     if approved.is_empty() { fail Unplaced { at, reason: :out_of_band } }
-    khz = lowest_quiet(sieve.keep_free(approved), avoid) else fail Unplaced { at, reason: :no_room }
+    khz = approved.first_where(each => not is_noisy(avoid, each) and sieve.has_room(each))
+      else fail Unplaced { at, reason: :no_room }
     sieve.add(khz)
     placed.push(khz)
   }
@@ -61,6 +62,6 @@ fn keep_in_band(tunings: [Khz], bands: [Band]) -> List<Khz> {
   kept
 }
 
-fn lowest_quiet(tunings: [Khz], avoid: [Noise]) -> Khz? {
-  tunings.filter(khz => not avoid.any(noise => noise.low_khz <= khz <= noise.high_khz)).min()
+fn is_noisy(avoid: [Noise], khz: Khz) -> Bool {
+  avoid.any(noise => noise.low_khz <= khz <= noise.high_khz)
 }

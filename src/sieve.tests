@@ -5,6 +5,8 @@ fn sieve_of(take carriers: List<Khz>, spacing_khz: Khz = 300, margin_khz: Margin
   Sieve(Site { limits: Limits { spacing_khz, margin_khz }, carriers })
 }
 
+fn Sieve.keep_free(self, wanted: [Khz]) -> List<Khz> { wanted.filter(khz => @has_room(khz)) }
+
 test "the sieve keeps the spacing and the margin to the kilohertz" {
   sieve = sieve_of([500_000, 502_000])
   expect sieve.keep_free([499_700, 499_701, 500_000, 500_299, 500_300]) == [499_700, 500_300]

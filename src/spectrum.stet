@@ -235,7 +235,7 @@ fn hits_with(on_air: [Khz], newcomer: Khz, one: Khz, other: Khz, margin: Margin)
 }
 
 // Returns the carriers that are within the margin of the target.
-fn near(sorted: [Khz], target: Int, margin: Margin) -> [Khz] {
+pub fn near(sorted: [Khz], target: Int, margin: Margin) -> [Khz] {
   proved require sorted.is_sorted()
   claim every carrier: Khz {
     result.has(carrier) == (sorted.has(carrier) and distance(carrier, target) <= margin)
@@ -314,9 +314,9 @@ fn find_too_close(carriers: [Khz], spacing: Khz) -> Khz? {
   none
 }
 
-data Pair { low: Khz, high: Khz }
+pub data Pair { low: Khz, high: Khz }
 
-fn Pair.sum(self) -> Int { @low + @high }
+pub fn Pair.sum(self) -> Int { @low + @high }
 
 // `a + b - c` lands near `victim` just when `a + b` is near `c + victim`. So once the pairs are in
 // order of their sums, the two halves of any hit are close together.
@@ -348,7 +348,7 @@ fn Pair.can_hit(self, other: Pair) -> Bool {
 }
 
 // Each carrier is paired with itself too.
-fn pairs_by_sum(carriers: [Khz]) -> List<Pair> {
+pub fn pairs_by_sum(carriers: [Khz]) -> List<Pair> {
   claim every pair: Pair {
     result.has(pair)
       == (pair.low <= pair.high and carriers.has(pair.low) and carriers.has(pair.high))
