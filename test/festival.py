@@ -1,7 +1,7 @@
 #!/usr/bin/env python3
-"""Runs two copies of the built server on one database. Engineers race for frequencies through
-both, and against their own removal, and a coordinator races their revocation. The engineers then fill
-the site to its quota, where each route does the most work that it can."""
+"""Runs two copies of the built server on one database. Engineers race for frequencies and racks
+through both, and against their own removal, and a coordinator races their revocation. The engineers
+then fill the site to its quota, where each route does the most work that it can."""
 import contextlib
 import http.client
 import itertools
@@ -83,6 +83,46 @@ def race(desks):
             assert outcome == "granted" or not is_clean(active + [khz], 300, 100), (khz, active)
         for each in claims:
             admin("DELETE", f"/claims/{each['id']}")
+
+
+def mic(low_khz, high_khz, step_khz):
+    return {"low_khz": low_khz, "high_khz": high_khz, "step_khz": step_khz}
+
+
+def rack(desks, turn, body, route="racks"):
+    """Returns the rack's frequencies, or the code of its refusal."""
+    stage, token = desks[turn]
+    status, reply = call(token, "POST", f"/stages/{stage}/{route}", body, turn % 2)
+    if status == 200:
+        return reply["frequencies_khz"]
+    assert status in (201, 409), (status, reply)
+    return [each["frequency_khz"] for each in reply["claims"]] if status == 201 else reply["code"]
+
+
+def racks_at_once(desks, bodies):
+    with ThreadPoolExecutor(len(bodies)) as pool:
+        return list(pool.map(lambda turn: rack(desks, turn, bodies[turn]), range(len(bodies))))
+
+
+def on_air():
+    return [each["frequency_khz"] for each in admin("GET", "/claims")["items"]]
+
+
+def release_all():
+    for each in admin("GET", "/claims")["items"]:
+        admin("DELETE", f"/claims/{each['id']}")
+
+
+def race_racks(desks):
+    """The band has room for 26 of these microphones, so six racks of four fit, in any order."""
+    wide = mic(470_000, 608_000, 25)
+    in_turn = rack(desks, 0, {"mics": [wide] * 24}, "racks/preview")
+    for _ in range(5):
+        outcomes = racks_at_once(desks, [{"mics": [wide] * 4}] * len(desks))
+        granted = sorted(each for each in outcomes if each != "no_room")
+        assert granted == [in_turn[at : at + 4] for at in range(0, 24, 4)], outcomes
+        assert on_air() == in_turn and is_clean(in_turn, 300, 100)
+        release_all()
 
 
 def remove_while_busy(name):
@@ -173,6 +213,56 @@ def fill(desks):
         admin("PUT", "/limits", {"spacing_khz": 3, "margin_khz": 90})
 
 
+def largest_rack(desk, step_khz):
+    """Exchanges a stage's 32 claims for microphones whose last of 20,000 tunings is one of those."""
+    held = admin("GET", f"/claims?stage_id={desk[0]}")["items"]
+    tops = [each["frequency_khz"] for each in held]
+    return {
+        "mics": [
+            {**mic(top - 19_999 * step_khz, top, step_khz), "label": "🎤" * 100} for top in tops
+        ],
+        "avoid": [{"low_khz": khz, "high_khz": khz} for khz in range(99_999_950, 100_000_000)],
+        "replaces": [each["id"] for each in held],
+    }
+
+
+def rack_in_time(what, desks, body, route="racks"):
+    start = time.monotonic()
+    with timed(what):
+        frequencies = rack(desks, 0, body, route)
+    assert time.monotonic() - start < 10 and len(frequencies) == 32, frequencies
+    return frequencies
+
+
+def fill_with_racks(desks):
+    # These are as in `fill`, but higher, so that there are phantoms far below them too.
+    clean = [49_000_000 + 100 * (2 * 503 * k + k * k % 503) for k in range(500)]
+    shares = [clean[at : at + 32] for at in range(0, 500, 32)]
+    release_all()
+    admin("PUT", "/limits", {"spacing_khz": 300, "margin_khz": 99})
+    with timed("16 racks at once, which fill the site"):
+        bodies = [{"mics": [mic(khz, khz, 1) for khz in share]} for share in shares]
+        assert racks_at_once(desks, bodies) == shares
+
+    # The count comes before placing, and leaves out what's replaced.
+    largest = largest_rack(desks[0], 1)
+    for route in ("racks", "racks/preview"):
+        assert rack(desks, 0, {"mics": [mic(clean[0], clean[0], 1)]}, route) == "site_full"
+        assert rack(desks, 0, {**largest, "replaces": largest["replaces"][1:]}, route) == "site_full"
+
+    # Each microphone has to try all of its tunings, since only the last is free.
+    assert rack_in_time("the largest rack", desks, largest) == shares[0]
+    with timed("four of the largest racks at once"):
+        assert racks_at_once(desks, [largest_rack(desk, 1) for desk in desks[:4]]) == shares[:4]
+    assert on_air() == clean
+
+    # Tunings that are far apart, and far below the carriers, are the slowest to rule out.
+    largest = largest_rack(desks[0], 1201)
+    previewed = rack_in_time("the slowest preview", desks, largest, "racks/preview")
+    assert rack_in_time("the slowest rack", desks, largest) == previewed
+    assert on_air() == sorted(previewed + clean[32:])
+
+
 def main():
     with contextlib.ExitStack() as stack:
         for port in PORTS:
@@ -184,6 +274,8 @@ def main():
         desks = [add_desk(f"stage {n}") for n in range(32)]
         with timed("ten races of 32 engineers"):
             race(desks)
+        with timed("five races of 32 racks"):
+            race_racks(desks)
         with timed("ten removals of a busy engineer"):
             for n in range(10):
                 remove_while_busy(f"busy stage {n}")
@@ -191,6 +283,7 @@ def main():
             for _ in range(20):
                 revoke_while_renewing()
         fill(desks)
+        fill_with_racks(desks)
 
 
 main()
