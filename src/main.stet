@@ -102,6 +102,12 @@ pub fn main() {
   // Transactions behave as if they ran one at a time, across all copies of the server. So what a
   // handler has checked is still true when it commits.
   var opened = db.open_from_settings(db.all_serializable())
+
+  // The largest rack takes most of a second, and other writes conflict with it all that time. So a
+  // write may need more than the usual 16 tries to get its turn. On a slow machine, a rack also
+  // needs the others to wait for longer than the usual 2 s, or it would lose to them every time.
+  opened.max_attempts = 100
+  opened.max_write_pause = 5s
   opened.migrate<database.Migrations>()
 
   // Up to four cores serve requests. They share what's created above, and the database's

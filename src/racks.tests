@@ -1,5 +1,7 @@
 import tasks
+import server/db
 import server/scenarios { Reply }
+import server/test_db
 import ./helpers { Desk, add_band, add_engineer, add_stage, admin, put_limits, with_server }
 
 with scenarios
@@ -330,6 +332,27 @@ test "nobody sees part of a changeover, even if it's cut short" {
     if look.end is :status(200) { expect wholes.has(frequencies_in(look, "items")) }
     expect wholes.has(on_air())
     if reply.end is :status(201) { expect on_air() == first_four }
+  })
+}
+
+// A sequence isn't rolled back, so this counts the tries.
+fn make_first_tries_conflict() {
+  with db.Pool = db.new_pool(), db.Db = test_db.of_scene() {
+    _ = db.execute("create sequence tries")
+    _ = db.execute("""
+      create function conflict() returns trigger language plpgsql as $$ begin
+        if nextval('tries') <= 20 then raise serialization_failure; end if;
+        return null;
+      end $$
+      """)
+    _ = db.execute("create trigger conflict before insert on claim execute function conflict()")
+  }
+}
+
+test "a rack that loses to other writes twenty times still gets its turn" {
+  at_festival((ann, _) => {
+    make_first_tries_conflict()
+    expect granted(ann.request(rack_of(4))) == first_four and on_air() == first_four
   })
 }
 

@@ -9,6 +9,7 @@ import json
 import os
 import random
 import subprocess
+import threading
 import time
 from concurrent.futures import ThreadPoolExecutor
 
@@ -234,6 +235,27 @@ def rack_in_time(what, desks, body, route="racks"):
     return frequencies
 
 
+@contextlib.contextmanager
+def busy_site(desks):
+    """Four engineers each keep releasing one of the highest claims, and claiming it again."""
+    done = threading.Event()
+
+    def work(turn, held):
+        path, wanted = f"/stages/{desks[turn][0]}/claims", {"frequency_khz": held["frequency_khz"]}
+        while not done.is_set():
+            admin("DELETE", f"/claims/{held['id']}")
+            status, held = call(desks[turn][1], "POST", path, wanted, turn % 2)
+            assert status == 201, (status, held)
+
+    with ThreadPoolExecutor(4) as pool:
+        workers = pool.map(work, range(4), admin("GET", "/claims")["items"][-4:])
+        try:
+            yield
+        finally:
+            done.set()
+        list(workers)
+
+
 def fill_with_racks(desks):
     # These are as in `fill`, but higher, so that there are phantoms far below them too.
     clean = [49_000_000 + 100 * (2 * 503 * k + k * k % 503) for k in range(500)]
@@ -252,6 +274,8 @@ def fill_with_racks(desks):
 
     # Each microphone has to try all of its tunings, since only the last is free.
     assert rack_in_time("the largest rack", desks, largest) == shares[0]
+    with busy_site(desks[-4:]), timed("the largest rack, while others claim and release"):
+        assert rack(desks, 0, largest_rack(desks[0], 1)) == shares[0]
     with timed("four of the largest racks at once"):
         assert racks_at_once(desks, [largest_rack(desk, 1) for desk in desks[:4]]) == shares[:4]
     assert on_air() == clean
