@@ -17,8 +17,9 @@ fn claim_two_frequencies(desk: Desk) {
 // The test can't make up a rack that has every field. It sets up many stages, so this one has a
 // band of its own, and is released, to leave room for their claims.
 fn try_a_rack(desk: Desk, name: Str) {
-  expect add_band(desk.stage_id, 2_000_000, 3_000_000).status() == 201
-  mic = "\{\"low_khz\":2000000,\"high_khz\":3000000,\"step_khz\":1000,\"label\":\"{name}'s vocal\"}"
+  expect add_band(desk.stage_id, 2_000_000, 100_000_000).status() == 201
+  mic =
+    "\{\"low_khz\":2000000,\"high_khz\":100000000,\"step_khz\":5000,\"label\":\"{name}'s vocal\"}"
   noise = `{"low_khz":1,"high_khz":2}`
   path = "/stages/{desk.stage_id}/racks"
   first = desk.client.post(path, "\{\"mics\":[{mic},{mic}]}")
