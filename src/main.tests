@@ -1,12 +1,12 @@
 import random
 import sql
 import server/db { Schema }
-import server/scenarios { TestClient, run_command }
+import server/scenarios { Reply, TestClient, run_command }
 import server/test_db
 import ./helpers {
   Desk, Person, add_band, add_person, add_stage, admin, admin_setting, put_limits, with_server,
 }
-import ./model { model_is_clean }
+import ./model { ModelMic, model_is_clean, model_rack }
 
 with scenarios
 
@@ -110,6 +110,53 @@ fn Model.ask(edit self, engineer: Person, stage_id: Int, khz: Int) {
   }
 }
 
+// It's previewed first, which has to give the same answer and change nothing.
+fn Model.ask_for_rack(
+  edit self,
+  engineer: Person,
+  stage_id: Int,
+  mics: [ModelMic],
+  noise: (Int, Int),
+  replaced: [ModelClaim],
+) {
+  listed =
+    mics.map(mic => "\{\"low_khz\":{mic.low},\"high_khz\":{mic.high},\"step_khz\":{mic.step}}")
+  avoid = "\{\"low_khz\":{noise.0},\"high_khz\":{noise.1}}"
+  ids = replaced.map(each => each.id)
+  body = "\{\"mics\":[{listed.join(",")}],\"avoid\":[{avoid}],\"replaces\":{ids}}"
+  preview = engineer.client.post("/stages/{stage_id}/racks/preview", body)
+  reply = engineer.client.post("/stages/{stage_id}/racks", body)
+  if reply.status() != 201 {
+    expect (preview.status(), preview.body) == (reply.status(), reply.body)
+  }
+
+  kept = @claims.filter(each => not replaced.has(each))
+  bands = @bands.filter(band => band.stage_id == stage_id).map(band => (band.low, band.high))
+  if not @crew.has((engineer.id, stage_id)) {
+    expect reply.status() == 403
+  } else if replaced.any(each => each.stage_id != stage_id) {
+    expect reply.status() == 404
+  } else {
+    match model_rack(kept.map(each => each.khz), @spacing, @margin, bands, mics, [noise]) {
+      :out_of_band(number) => expect_refusal(reply, "out_of_band", number)
+      :no_room(number) => expect_refusal(reply, "no_room", number)
+      :granted(frequencies) => {
+        @claims = kept
+        for i, khz in frequencies {
+          expect preview.int_at("frequencies_khz.{i}") == khz
+          expect reply.int_at("claims.{i}.frequency_khz") == khz
+          id = reply.int_at("claims.{i}.id")
+          @claims.push(ModelClaim { id, stage_id, engineer_id: engineer.id, khz })
+        }
+      }
+    }
+  }
+}
+
+fn expect_refusal(reply: Reply, code: Str, number: Int) {
+  expect reply.text_at("code") == code and reply.text_at("error").contains("microphone {number}")
+}
+
 fn Model.release(edit self, engineer: Person, held: ModelClaim) {
   may_release = @crew.has((engineer.id, held.stage_id))
   expect engineer.client.delete("/claims/{held.id}").status() == if may_release { 204 } else { 404 }
@@ -138,15 +185,24 @@ test "the desk agrees with plain lists while crews, bands and limits change" (se
       model.approve(stage_id, 500_000 + 1000 * at, 504_000 + 1000 * at)
     }
 
-    for _ in 0..50 {
+    for _ in 0..63 {
       (engineer, stage_id) = (engineers[rng.below(3)], stages[rng.below(2)])
       khz = 500_000 + 100 * rng.below(51)  // On this grid, edges and ties are common.
-      match rng.below(12) {
+      match rng.below(15) {
         0 => model.join_or_leave(engineer, stage_id)
         1 => model.approve(stage_id, khz, khz + 1000 * rng.below(4))
         2 => if rng.choice(copy model.bands) is some(band) { model.withdraw(band) }
         3 => model.set_limits(100 + 100 * rng.below(4), 100 * rng.below(3))
         4 => if rng.choice(copy model.claims) is some(held) { model.release(engineer, held) }
+        5..=7 => {
+          mics = List.filled_by(1 + rng.below(3), _ => {
+            low = 499_000 + 100 * rng.below(61)
+            ModelMic { low, high: low + 100 * rng.below(40), step: 100 + 100 * rng.below(3) }
+          })
+
+          replaced = model.claims.filter(_ => rng.below(4) == 0)
+          model.ask_for_rack(engineer, stage_id, mics, (khz, khz + 300), replaced)
+        }
         else => model.ask(engineer, stage_id, khz)
       }
     }
