@@ -29,7 +29,7 @@ pub spec fn is_in_band(bands: [Band], khz: Khz) -> Bool {
   any band in bands { band.low_khz <= khz <= band.high_khz }
 }
 
-spec fn distance(a: Int, b: Int) -> Int { max(a - b, b - a) }
+pub spec fn distance(a: Int, b: Int) -> Int { max(a - b, b - a) }
 
 spec fn is_spaced(carriers: [Khz], spacing: Int) -> Bool {
   every i, a in carriers {

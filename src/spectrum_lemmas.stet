@@ -1,4 +1,4 @@
-// Terms and lemmas that only the proofs in spectrum.stet need.
+// Terms and lemmas that only the proofs about the radio rules need.
 part of spectrum
 
 // The two parts by which the search finds a hit.
@@ -40,5 +40,22 @@ proof fn no_hits_means_phantom_free(carriers: [Khz], margin: Int) {
       carriers,
       margin,
     )
+  }
+}
+
+// The sum of `a` and `b` is clear of the newcomer's own double, and of its sum with any other
+// carrier.
+pub spec fn misses_sum(site: Site, newcomer: Khz, a: Khz, b: Khz) -> Bool {
+  margin = site.limits.margin_khz
+  (a == b or distance(a + b, 2 * newcomer) > margin) and every partner in site.carriers {
+    partner == a or partner == b or distance(a + b, newcomer + partner) > margin
+  }
+}
+
+pub proof fn room_is_told_by_sums(site: Site, newcomer: Khz) {
+  require is_clean(site.carriers, site.limits)
+  claim is_clean(site.carriers + [newcomer], site.limits) == every a in site.carriers {
+    distance(a, newcomer) >= site.limits.spacing_khz
+      and every b in site.carriers { misses_sum(site, newcomer, a, b) }
   }
 }
