@@ -59,3 +59,9 @@ pub proof fn room_is_told_by_sums(site: Site, newcomer: Khz) {
       and every b in site.carriers { misses_sum(site, newcomer, a, b) }
   }
 }
+
+pub proof fn order_is_ignored(site: Site, added: [Khz], shuffled: [Khz]) {
+  require is_clean(site.carriers + added, site.limits)
+  require has_no_repeats(shuffled) and every khz in shuffled { added.has(khz) }
+  claim is_clean(site.carriers + shuffled, site.limits)
+}
