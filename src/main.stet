@@ -35,6 +35,24 @@ claim before claims.save_claim(_, _, khz) inside db.change {
     }
 }
 
+// The same goes for all of a rack's frequencies together, once the claims that it replaces are
+// gone.
+claim before racks.save_rack(_, engineer, _, frequencies) inside db.change {
+  last claims.load_bands(_, asker) returned approved
+    and asker.stage_id == engineer.stage_id
+    and every khz in frequencies { spectrum.is_in_band(approved, khz) }
+}
+
+claim before racks.save_rack(_, engineer, rack, frequencies) inside db.change {
+  last site.load returned current
+    and last racks.load_replaced(_, asker, ids) returned replaced
+    and asker.stage_id == engineer.stage_id
+    and ids == rack.replaces
+    and if spectrum.is_clean(current.carriers, current.limits) {
+      spectrum.is_clean(current.without(replaced).carriers + frequencies, current.limits)
+    }
+}
+
 // Limits are only saved if the carriers that the same transaction read keep to them.
 claim before site.save_limits(_, _, limits) inside db.change {
   last site.load returned current and spectrum.is_clean(current.carriers, limits)
@@ -47,6 +65,16 @@ claim before claims.save_claim inside db.change {
 }
 
 claim before site.save_limits inside db.change { claims.save_claim never called }
+
+// Nor does one that saves a rack set the limits or add a single claim, or rely on one read twice.
+claim before racks.save_rack inside db.change {
+  site.save_limits never called
+    and claims.save_claim never called
+    and after racks.save_rack returned _ { site.load returned _ }
+}
+
+claim before claims.save_claim inside db.change { racks.save_rack never called }
+claim before site.save_limits inside db.change { racks.save_rack never called }
 
 // Nothing is written until the same transaction has found that the caller's token still stands.
 claim before Db.write inside db.change { access.hold_token returned _ }

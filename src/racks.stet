@@ -1,7 +1,7 @@
 // An engineer has the desk find the frequencies for a whole rack of microphones.
 import error
 import json { Json }
-import server/db { Tx }
+import server/db { Db, Tx }
 import server/http { Created }
 import server/verbs { Verbs }
 import ./access { Login, StageEngineer, StageViewer }
@@ -29,6 +29,23 @@ data Granted is Json { claims: List<Claim> }
 
 // Like a single claim, this runs again if the site changes between its read and its commit.
 fn request_rack(engineer: StageEngineer, edit tx: Tx, rack: Rack) -> Created<Granted> {
+  claim never uses Db except [plan, save_rack]
+
+  // What's saved is this rack's plan for this stage, and it's saved whenever there is one.
+  claim before save_rack(_, _, saved, frequencies) {
+    saved == rack and last plan returned planned and frequencies == planned
+  }
+
+  claim before plan(_, viewer, asked) { viewer.stage_id == engineer.stage_id and asked == rack }
+  claim after plan returned _ { save_rack called }
+
+  // The engineer is told of a grant just when one was saved, and is shown that one.
+  claim if succeeds {
+    last save_rack returned saved and result.value.claims == saved
+  }
+
+  claim if save_rack returned _ { succeeds }
+
   frequencies = plan(edit tx, engineer.viewer(), rack)
   Created(Granted { claims: save_rack(edit tx, engineer, rack, frequencies) })
 }
@@ -52,11 +69,51 @@ fn save_rack(edit tx: Tx, engineer: StageEngineer, rack: Rack, frequencies: [Khz
 data Preview is Json { frequencies_khz: List<Khz> }
 
 fn preview(viewer: StageViewer, edit tx: Tx, rack: Rack) -> Preview {
+  // It shows the same plan that a rack would save, and does nothing else.
+  claim never uses Db except [plan]
+  claim before plan(_, asker, asked) { asker.stage_id == viewer.stage_id and asked == rack }
+  claim if succeeds {
+    last plan returned planned and result.frequencies_khz == planned
+  }
+
+  claim if plan returned _ { succeeds }
+
   Preview { frequencies_khz: plan(edit tx, viewer, rack) }
 }
 
 // Returns the frequencies that the rack would get, in the order listed, or fails with its refusal.
 fn plan(edit tx: Tx, viewer: StageViewer, rack: Rack) -> List<Khz> {
+  // A refusal can't say whose claims are in the way, since this only reads their frequencies.
+  claim never uses Db except [load_replaced, site.load, claims.load_bands]
+
+  // The microphones are placed on all that was read, and only if the site would be within its
+  // quota.
+  claim before placing.place(rest, bands, mics, avoid) {
+    last site.load returned current
+      and last load_replaced returned replaced
+      and last claims.load_bands returned approved
+      and rest == current.without(replaced)
+      and bands == approved
+      and mics == rack.mics
+      and avoid == rack.avoid
+      and rest.carriers.size + mics.size <= 500
+  }
+
+  claim if succeeds { site.load returned _ }  // The proof in main.stet needs this by itself.
+  claim if succeeds { last placing.place returned placed and result == placed }
+
+  claim if placing.place returned _ { succeeds }
+
+  // Unless a read fails, the quota is the only other reason for a refusal.
+  claim if placing.place never called
+      and load_replaced never failed
+      and site.load never failed
+      and claims.load_bands never failed {
+    last site.load returned current
+      and last load_replaced returned replaced
+      and current.without(replaced).carriers.size + rack.mics.size > 500
+  }
+
   replaced = load_replaced(edit tx, viewer, rack.replaces)
   rest = site.load(edit tx).without(replaced)
   if rest.carriers.size + rack.mics.size > max_claims {

@@ -19,6 +19,13 @@ pub data Band is Row { low_khz: Khz, high_khz: Khz }
 pub data Site { limits: Limits, carriers: List<Khz> }
 
 pub fn Site.without(self, released: [Khz]) -> Site {
+  claim result.limits == @limits
+  claim every khz: Khz {
+    result.carriers.has(khz) == (@carriers.has(khz) and not released.has(khz))
+  }
+
+  claim if is_clean(@carriers, @limits) { is_clean(result.carriers, @limits) }
+
   Site { limits: @limits, carriers: @carriers.filter(carrier => not released.has(carrier)) }
 }
 
