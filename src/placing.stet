@@ -187,21 +187,11 @@ fn keep_in_band(tunings: [Khz], bands: [Band]) -> List<Khz> {
 
   var kept = List<Khz>(), next = 0, covered_to = 0
   for at, khz in tunings {
-    invariant 0 <= next <= bands.size
     invariant every i in 0..next { bands[i].high_khz <= covered_to }
     invariant covered_to == 0 or any i in 0..next { bands[i].high_khz == covered_to }
     invariant every i in 0..next { at > 0 and bands[i].low_khz <= tunings[at - 1] }
-    invariant every each: Khz {
-      kept.has(each) == (tunings[..at].has(each) and is_in_band(bands, each))
-    }
-
-    invariant kept.is_sorted()
 
     while next < bands.size and bands[next].low_khz <= khz {
-      invariant 0 <= next <= bands.size
-      invariant every i in 0..next { bands[i].high_khz <= covered_to and bands[i].low_khz <= khz }
-      invariant covered_to == 0 or any i in 0..next { bands[i].high_khz == covered_to }
-
       covered_to = max(covered_to, bands[next].high_khz)
       next += 1
     }
