@@ -252,6 +252,16 @@ test "a changeover's retry gets the first reply, though what it replaced is gone
   })
 }
 
+test "a retry gets the first reply for 32 microphones with the longest labels" {
+  at_festival((ann, _) => {
+    expect put_limits(1, 0).status() == 200
+    rack = rack_of(32, SentMic { ..wide, label: "🎤".repeat(100) })
+    first = ann.with_key().request(rack)
+    expect granted(first).size == 32 and ann.with_key().request(rack).body == first.body
+    expect on_air() == granted(first)
+  })
+}
+
 test "a retry gets its rack even if a reply is lost, but not once any of it is released" {
   set_time_limit(120s)
   released = each(0, 2)
