@@ -54,7 +54,8 @@ None.
 - A rack is checked in this order: the caller (403, or 404 for a coordinator's preview of a stage that
   doesn't exist), the body (400), the ids in `replaces` (404), the 500 claims, and then each
   microphone. An id that's listed twice is malformed, and null is the same as leaving a field out.
-- The largest rack on a nearly full site is answered within ten seconds.
+- The largest rack on a nearly full site is answered within ten seconds, besides its wait for other
+  racks that arrive with it. If it keeps losing to other writes, they're made to wait for it.
 - Stage names are unique as they're spelled, so "Main" and "main " are two stages. A name has up to
   100 characters. Stages and accounts can't be renamed or deleted, and an account's role is fixed.
 - A retry under an idempotency key gets the first reply, even if its band has since been withdrawn.

@@ -48,6 +48,8 @@ Frequencies are whole kilohertz, from 1 to 100,000,000. Each route takes a beare
 | `GET /limits` | anyone signed in | Shows `{spacing_khz, margin_khz}`, at first 300 and 100 |
 | `PUT /limits` | coordinator | Sets both, or is 409 `claims_conflict` if active claims would break them |
 | `POST /stages/:id/claims` | its engineers | Claims `{frequency_khz, label}`, or is 409 `out_of_band`, `too_close`, `intermodulation` or `site_full` |
+| `POST /stages/:id/racks` | its engineers | Finds and claims a whole rack, as below, and gives `{claims}` |
+| `POST /stages/:id/racks/preview` | its engineers, coordinator | Gives the `{frequencies_khz}` that the rack would get, or its refusal. It saves and reserves nothing |
 | `GET /claims?stage_id=` | anyone signed in | Lists the active claims of the stages that they see, or of one |
 | `DELETE /claims/:id` | its stage's engineers, coordinator | Releases it |
 | `GET /blockers?frequency_khz=` | coordinator | Lists the claims in the way, with their stages and engineers, and the reasons |
@@ -59,6 +61,28 @@ A list is `{items, next}`: pass `next` as `?after=` for the following page. An e
 and most 409s have a `code` too. To retry a write safely, send it with an `Idempotency-Key` header.
 A request for a token ignores that, and issues a new one each time. `GET /healthz` needs no token,
 and stays 200 while the database is down.
+
+## Racks
+To have the desk choose the frequencies, say what each microphone can tune to:
+
+    as $ANN /stages/1/racks --json '{"replaces": [1, 2], "mics": [
+      {"low_khz": 470000, "high_khz": 608000, "step_khz": 25, "label": "Lead vocal"},
+      {"low_khz": 470000, "high_khz": 608000, "step_khz": 25}]}'    # 470000 and 470300
+
+- `mics` has 1 to 32 microphones. Each tunes to `low_khz` and each step above it, up to and including
+  `high_khz`, which has to make 1 to 20,000 tunings.
+- `avoid` may have up to 50 ranges `{low_khz, high_khz}`, edges included, where you hear noise.
+- `replaces` may have distinct ids of this stage's claims, to give up in exchange. Any other id gets
+  404.
+
+The rack is granted whole, and the replaced claims released, or nothing changes. Its claims are
+ordinary ones, in the order listed. Microphones with the fewest tunings are placed first, and each
+gets its lowest tuning that fits. A refusal is 409 `site_full` if the site would have over 500
+claims. Otherwise it names the first microphone that can't be placed, counting from 1 in your list,
+with `out_of_band` if none of its tunings is in the stage's bands, and else `no_room`.
+
+**A refusal doesn't prove that no arrangement exists.** No choice is revisited, so the same
+microphones may fit in another order, or with other ranges.
 
 ## What's proved
 These hold for all frequencies and limits, in any call that returns.
@@ -74,6 +98,17 @@ These hold for all frequencies and limits, in any call that returns.
 - Once its engineer is let in, a claim is only refused if it's out of band, the site wouldn't be
   clean with it, the site has 500 claims already, or the database fails or refuses to save it.
   Likewise, a coordinator's limits are sent to be saved whenever the site is clean under them.
+- On a clean site, each of a rack's microphones gets its lowest tuning that's in band, isn't avoided
+  and keeps the site clean, taking those with the fewest tunings first, and ties as listed. Placing
+  only fails at the first that has no such tuning, and gives the right reason. The refusal's words,
+  number and code are only tested.
+- Going by what the same transaction read, a rack is only saved if all of it is in band, and if it
+  keeps a clean site clean and within 500 claims, once the replaced claims are gone. No two racks
+  rely on one read, and a transaction that saves one doesn't set the limits or add a single claim.
+- A rack and a preview get their frequencies from the same function. Once the caller is let in and
+  the body is read, it only refuses if it can't read the replaced claims, the site would have over
+  500, placing fails, or the database does. Finding the replaced claims is only tested, and so is
+  saving the rack whole, with each label on the right claim.
 - The report on blockers has every claim that's in the way and no others, with every carrier that's
   too close and every phantom that the frequency would cause or suffer. It shows each phantom's
   carriers and frequency correctly, and repeats nothing if the rows that it was given don't.
@@ -85,10 +120,11 @@ The proofs stop at the SQL. They know which functions were called and with what,
 a statement reads or changes. So that the *saved* site is clean isn't proved, and is checked at run
 time instead.
 
-The compiler also checks that only eleven functions write, and which of them may call the functions
+The compiler also checks that only twelve functions write, and which of them may call the functions
 in src/access.stet that open the claims or the limits for writing. A new function there would get
 past that. It checks too that the handler of a claim only reaches the database to load the site,
-load its stage's bands and save the claim. The site that it loads doesn't say whose a frequency is.
+load its stage's bands and save the claim. A rack's handler also loads the claims that it replaces,
+and a preview's only does the loading. The site that they load doesn't say whose a frequency is.
 
 ## What's checked at run time
 Whichever route or program sends it, Postgres refuses a commit that:
@@ -106,12 +142,15 @@ interfere, so release those through the earlier build first.
 - That the database's checks say what the spec does. They're compared with a slow, plain model, by
   statements that go round the handlers, at read committed.
 - That the SQL reads and writes the right rows, including each blocker's stage and engineer. Grants,
-  blockers and their reasons are compared with the model, and so is a desk whose crews, bands and
-  limits keep changing.
-- Races: claims against each other, against new limits and against a band's withdrawal, a claim or a
-  release against its engineer's removal, and each write against the end of its token.
-  test/festival.py also races 32 engineers across two real copies of the server, removes busy
+  racks, previews, blockers and their reasons are compared with the model, and so is a desk whose
+  crews, bands and limits keep changing.
+- Races: claims and racks against each other, against new limits and against a band's withdrawal, a
+  claim, a rack or a release against its engineer's removal, and each write against the end of its
+  token. test/festival.py also races 32 engineers across two real copies of the server, removes busy
   engineers, revokes a coordinator who keeps renewing their token, and fills the site.
+- That nobody sees part of a rack, even if it's cut short, and what its retry gets.
+- That the largest rack on a full site is answered within ten seconds, and that it's still granted
+  while others keep claiming and releasing.
 - Sign-in, and who may see and change what.
 - That a claim or a question about blockers gets 503 while the database is down.
 - That an engineer is sent the same replies, refusals included, whichever other stage holds a
@@ -119,3 +158,7 @@ interfere, so release those through the earlier build first.
 
 Timed by hand with 500 claims, a refusal takes about 10 ms, a grant 25 ms, and new limits 0.1 to
 0.6 s. Most of the last two is the database's own check, which grows with the square of the claims.
+
+On that site, the largest rack takes about 0.7 s, of which 0.5 s is that check, and its preview 0.15
+to 0.3 s. While four engineers claimed and released without a pause, it took up to 4.5 s. Racks that
+arrive together take turns, so the last of 15 such racks waited 9 to 10 s.
