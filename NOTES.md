@@ -1,7 +1,8 @@
 # Notes
 
 ## Open questions about the spec
-None.
+- Do a rack's ten seconds include its wait for other racks? They're taken not to. Racks take turns,
+  so if more than about 15 of the largest arrive at once on a full site, the last waits longer.
 
 ## Rules that must always hold
 1. No two frequencies in use are closer than the spacing, whichever stages they're on.

@@ -106,9 +106,9 @@ These hold for all frequencies and limits, in any call that returns.
   keeps a clean site clean and within 500 claims, once the replaced claims are gone. No two racks
   rely on one read, and a transaction that saves one doesn't set the limits or add a single claim.
 - A rack and a preview get their frequencies from the same function. Once the caller is let in and
-  the body is read, it only refuses if it can't read the replaced claims, the site would have over
-  500, placing fails, or the database does. Finding the replaced claims is only tested, and so is
-  saving the rack whole, with each label on the right claim.
+  the body is read, that only refuses if a claim in `replaces` isn't found, the site would have over
+  500 claims, placing fails, or the database does. Finding the replaced claims is only tested, and so
+  is saving the rack whole, with each label on the right claim.
 - The report on blockers has every claim that's in the way and no others, with every carrier that's
   too close and every phantom that the frequency would cause or suffer. It shows each phantom's
   carriers and frequency correctly, and repeats nothing if the rows that it was given don't.
