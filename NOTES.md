@@ -1,22 +1,27 @@
 # Notes
 
 ## Open questions about the spec
-- Do a rack's ten seconds include its wait for other racks? They're taken not to. Racks take turns,
-  so if more than about 15 of the largest arrive at once on a full site, the last waits longer.
+- What does a handover get if it names the stage and the engineer that the claim already has, but
+  that engineer has left the stage? It's taken to be 200, as for any that changes nothing, and not
+  `not_on_crew`.
+- Should an engineer's retry of a claim or a rack get 409 once that claim is handed over, as it does
+  once it's released? It's taken not to. It gets the first reply, which still names the old stage.
 
 ## Rules that must always hold
 1. No two frequencies in use are closer than the spacing, whichever stages they're on.
 2. No phantom signal lands within the margin of a frequency in use, be it the newcomer's or one that
    was there first.
-3. Every frequency in use is inside a band that's approved for its stage.
+3. Every frequency in use is inside a band that's approved for its stage, even after a handover.
 4. Of claims that conflict, at most one succeeds, even if they arrive at the same moment.
 5. A claim that breaks none of those rules is granted.
 6. A coordinator who asks what blocks a frequency is told of every claim in the way, and no others.
 7. Only a stage's own engineers claim for it, no other engineer releases its claims, and only
-   coordinators change the bands and the rules. Once an engineer's removal from a stage has been
-   answered, no claim or release of theirs is saved for it, even one that was already under way.
+   coordinators change the bands and the rules, or hand a claim over. Once an engineer's removal from
+   a stage has been answered, no claim or release of theirs is saved for it, and no handover to them,
+   even one that was already under way.
 8. Once a token's revocation or replacement has been answered, no write that came with it is saved,
-   even one that was already under way. A rack is such a write, here and in rule 7.
+   even one that was already under way. A rack is such a write, here and in rule 7, and so is a
+   handover.
 9. A rack is granted whole, with the claims that it replaces released, or nothing changes. Nobody
    ever sees part of one.
 10. Rules 1 to 4 hold after any rack, including among its own microphones. Racks and claims that
@@ -27,6 +32,10 @@
     microphones in place. No choice is revisited.
 12. A preview gives what the rack would get on the same site, and saves and reserves nothing.
 13. Neither a rack nor a preview tells an engineer who holds another stage's frequency, or its label.
+14. A handover changes only a claim's stage and engineer. It never leaves the frequency free, even
+    for a moment, and one that's refused changes nothing.
+15. Once a handover has been answered, an engineer who doesn't work the new stage can't release or
+    replace that claim, even by a request that was already under way.
 
 ## Other rules that a user would notice
 - The spacing and the margin are the same for the whole site.
@@ -42,7 +51,8 @@
 - A claim belongs to its stage. It stays active if its engineer leaves the stage or loses their
   token, since the microphone may still be on.
 - Ending a token, or removing an engineer from a stage, waits for a write of theirs that has already
-  reached the database. So one account's writes take turns, except the admin's.
+  reached the database. So one account's writes take turns, except the admin's. A handover takes
+  its turn with the new engineer's writes too, and with their removal from the new stage.
 - A read, which includes a preview, is only checked as it arrives. So by sending one slowly, a
   caller can see data from some seconds after their token ended.
 - Coordinators are fully trusted. One can add coordinators and issue anyone's token but the admin's,
@@ -57,8 +67,12 @@
   microphone. An id that's listed twice is malformed, and null is the same as leaving a field out.
 - The largest rack on a nearly full site is answered within ten seconds, besides its wait for other
   racks that arrive with it. If it keeps losing to other writes, they're made to wait for it.
+- A handover is checked in this order: the caller (403), the body (400), the claim, the stage and the
+  account (404), whether it would change anything (200), the crew (409 `not_on_crew`, which is also
+  what a coordinator's account gets), and then the new stage's bands (409 `out_of_band`).
 - Stage names are unique as they're spelled, so "Main" and "main " are two stages. A name has up to
   100 characters. Stages and accounts can't be renamed or deleted, and an account's role is fixed.
 - A retry under an idempotency key gets the first reply, even if its band has since been withdrawn.
   But a claim's retry gets 409 once that claim is released, and a rack's once any of its claims is.
+  A handover's retry is like a claim's, and doesn't undo a later handover.
 - The admin's token can only be changed by its setting.
