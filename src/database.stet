@@ -158,5 +158,16 @@ pub Migrations is db.Schema {
 
     // An older build doesn't show labels, and its own claims have none.
     db.step("add_claim_label", "alter table claim add column label text").ignorable(),
+
+    // An older build never changes a claim, and takes one that was handed over like any other.
+    db_rules.on_update(
+      "handover_is_to_crew",
+      "claim",
+      """
+        (new.stage_id = old.stage_id and new.engineer_id = old.engineer_id)
+          or exists (select 1 from assignment
+            where assignment.stage_id = new.stage_id and assignment.engineer_id = new.engineer_id)
+        """,
+    ).ignorable(),
   ]
 }

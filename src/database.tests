@@ -17,6 +17,8 @@ type Write =
   | set_limits(spacing: Int, margin: Int)
   | delete_limits
   | move_engineer
+  | add_band(stage_id: Int)
+  | hand_over(stage_id: Int, engineer_id: Int)
 
 fn send(edit tx: Tx, write: Write) {
   match write {
@@ -38,6 +40,10 @@ fn send(edit tx: Tx, write: Write) {
       tx.execute("update assignment set stage_id = 2")
       tx.execute("insert into assignment (stage_id, engineer_id) values (1, 1)")  // a successor
     }
+    :add_band(stage_id) =>
+      tx.execute("insert into band (stage_id, low_khz, high_khz) values ({stage_id}, 1, 700000)")
+    :hand_over(stage_id, engineer_id) =>
+      tx.execute("update claim set stage_id = {stage_id}, engineer_id = {engineer_id}")
   }
 }
 
@@ -92,6 +98,23 @@ test "the database keeps an engineer's claim when they leave its stage, and refu
   set_up([500_000])
   expect commit([:move_engineer]) == "saved"
   expect commit([:add_claim(510_000)]) == "new_claim_is_by_crew"
+}
+
+test "the database only hands a claim over to an engineer who works its new stage" {
+  set_up([500_000])
+  expect commit([:move_engineer, :add_band(2)]) == "saved"
+  expect commit([:hand_over(1, 2)]) == "saved"  // Its engineer has left, but nothing changes.
+  expect commit([:hand_over(2, 1)]) == "handover_is_to_crew"
+  expect commit([:hand_over(2, 2)]) == "saved"
+  expect commit([:hand_over(1, 2)]) == "handover_is_to_crew"
+  expect commit([:hand_over(2, 1)]) == "handover_is_to_crew"
+  expect commit([:hand_over(1, 1)]) == "saved"
+}
+
+test "the database refuses to hand a claim over to a stage that has no band for it" {
+  set_up([500_000])
+  expect commit([:move_engineer]) == "saved"
+  expect commit([:hand_over(2, 2)]) == "An active claim needs that band. Release the claim first."
 }
 
 test "the database refuses a claim that's the victim or the cause of a phantom" {
