@@ -115,6 +115,8 @@ pub StageViewer is verbs.Caller<Login> {
 
 pub fn StageEngineer.viewer(self) -> StageViewer { StageViewer { stage_id: @stage_id } }
 
+pub fn view_stage(_: Coordinator, stage_id: Int) -> StageViewer { StageViewer { stage_id } }
+
 // ## Accounts
 
 pub type Accounts {}
@@ -158,6 +160,19 @@ fn assignments_of(user: SignedIn<Login>) -> sql.Writable<Assignments, sql.Everyo
 // With a shared lock, an engineer's overlapping requests could keep their removal waiting.
 fn hold_stages(edit tx: Tx, user: SignedIn<Login>) -> List<Int> {
   tx.all<Int>("select stage_id from {assignments_of(user)} order by stage_id for update")
+}
+
+// Returns whether an engineer works a stage, and likewise makes their removal wait for the commit.
+// Call it before changing a claim, since that's the order in which their own writes take the locks.
+pub fn hold_assignment(
+  edit tx: Tx,
+  coordinator: Coordinator,
+  stage_id: Int,
+  engineer_id: Int,
+) -> Bool {
+  found =
+    all_assignments(coordinator).where("stage_id = {stage_id} and engineer_id = {engineer_id}")
+  tx.one<Int>("select stage_id from {found} for update") is not none
 }
 
 pub fn all_stages(_: Coordinator) -> sql.Writable<Stages, sql.Everyone> { Stages.rows() }
@@ -211,7 +226,7 @@ pub type Claims {}
 
 Claims is tables.Shared {
   name = "claim"
-  fixed = ["stage_id", "engineer_id", "frequency_khz"]
+  fixed = ["id", "frequency_khz", "claimed_at", "label"]
 }
 
 pub Claims is row_ids.Table {
@@ -220,6 +235,8 @@ pub Claims is row_ids.Table {
 }
 
 pub fn all_claims(_: Coordinator) -> sql.Rows<Claims> { Claims.rows().read_only() }
+
+pub fn claims_to_hand_over(_: Coordinator) -> sql.Writable<Claims, sql.Everyone> { Claims.rows() }
 
 pub fn viewed_claims(viewer: StageViewer) -> sql.Rows<Claims> {
   Claims.rows().where("stage_id = {viewer.stage_id}").read_only()

@@ -49,6 +49,7 @@ fn set_up_stage(name: Str) -> Customer {
       "POST /stages/:stage_id/bands",
       "DELETE /stages/:stage_id/bands/:id",
       "PUT /limits",
+      "POST /claims/:id/handover",
       "/blockers",
     ],
     leavers: [

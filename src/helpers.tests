@@ -59,6 +59,14 @@ pub fn add_desk(name: Str) -> Desk {
   Desk { id, client, stage_id }
 }
 
+// Adds a stage that has 470 to 608 MHz, as in the tickets' cases, and an engineer for it.
+pub fn open_stage(stage: Str, name: Str) -> Desk {
+  stage_id = add_stage(stage)
+  expect add_band(stage_id, 470_000, 608_000).status() == 201
+  engineer = add_engineer(name, stage_id)
+  Desk { id: engineer.id, client: engineer.client, stage_id }
+}
+
 pub fn Desk.ask(self, frequency_khz: Int) -> Reply {
   body = json.object().put("frequency_khz", frequency_khz).finish()
   @client.post("/stages/{@stage_id}/claims", body)

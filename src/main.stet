@@ -15,6 +15,7 @@ import ./bands
 import ./blockers
 import ./claims
 import ./database
+import ./handovers
 import ./racks
 import ./site
 import ./spectrum
@@ -83,6 +84,7 @@ claim before Db.write inside db.change { access.hold_token returned _ }
 // limits.
 claim never uses access.stage_claims except [claims.save_claim, racks.save_rack]
 claim never uses access.releasable_claims except [claims.release]
+claim never uses access.claims_to_hand_over except [handovers.save_handover]
 claim never uses access.limits_to_set except [site.save_limits]
 
 // Only these functions write.
@@ -99,6 +101,7 @@ claim never uses Db.write except [
   claims.save_claim,
   claims.release,
   racks.save_rack,
+  handovers.save_handover,
 ]
 
 fn add_routes(edit router: http.Router<Login>) {
@@ -108,6 +111,7 @@ fn add_routes(edit router: http.Router<Login>) {
   site.add_routes(edit router)
   claims.add_routes(edit router)
   racks.add_routes(edit router)
+  handovers.add_routes(edit router)
   blockers.add_routes(edit router)
   router.health("/healthz", () => true)
 }

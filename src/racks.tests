@@ -2,16 +2,9 @@ import tasks
 import server/db
 import server/scenarios { Reply }
 import server/test_db
-import ./helpers { Desk, add_band, add_engineer, add_stage, admin, put_limits, with_server }
+import ./helpers { Desk, add_band, add_engineer, admin, open_stage, put_limits, with_server }
 
 with scenarios
-
-fn open_stage(stage: Str, name: Str) -> Desk {
-  stage_id = add_stage(stage)
-  expect add_band(stage_id, 470_000, 608_000).status() == 201
-  engineer = add_engineer(name, stage_id)
-  Desk { id: engineer.id, client: engineer.client, stage_id }
-}
 
 // Ann works Main, and Bob works Tent.
 fn at_festival(scene: fn(Desk, Desk)) {

@@ -1,0 +1,58 @@
+// A coordinator hands a claim over to another stage, or to another engineer.
+import error
+import json { Json }
+import server/db { Tx }
+import server/http
+import server/row
+import server/verbs { Verbs }
+import ./access { ActingCoordinator, Coordinator, Login }
+import ./accounts { Account }
+import ./claims { Claim }
+import ./stages
+
+pub fn add_routes(edit router: http.Router<Login>) {
+  router.change("POST /claims/:id/handover", hand_over)
+}
+
+data Successor is Json { stage_id: Int, engineer_id: Int }
+
+// The frequencies in use stay as they are, so the site needs no check of its spacing or phantoms.
+fn hand_over(acting: ActingCoordinator, edit tx: Tx, id: Int, to: Successor) -> Claim {
+  coordinator = acting.coordinator
+  held = load_claim(edit tx, coordinator, id)
+  check_exists(edit tx, coordinator, to)
+  if held.stage_id == to.stage_id and held.engineer_id == to.engineer_id { return held }
+
+  if not access.hold_assignment(edit tx, coordinator, to.stage_id, to.engineer_id) {
+    fail error.conflict("that account isn't one of that stage's engineers", code: "not_on_crew")
+  }
+
+  bands = claims.load_bands(edit tx, access.view_stage(coordinator, to.stage_id))
+  if not bands.any(band => band.low_khz <= held.frequency_khz <= band.high_khz) {
+    fail error.conflict(
+      "{held.frequency_khz} kHz isn't in a band approved for that stage",
+      code: "out_of_band",
+    )
+  }
+
+  save_handover(edit tx, coordinator, id, to)
+}
+
+fn load_claim(edit tx: Tx, coordinator: Coordinator, id: Int) -> Claim {
+  error.found(tx.find<Claim>(access.all_claims(coordinator), id))
+}
+
+fn check_exists(edit tx: Tx, coordinator: Coordinator, to: Successor) {
+  stages.check_exists(edit tx, access.all_stages(coordinator), to.stage_id)
+  _ = error.found(tx.find<Account>(access.all_accounts(coordinator), to.engineer_id))
+}
+
+// The row is changed in place, so its frequency is never free. A release or a rack that's under way
+// can't delete it on what it read before: the database has that transaction run again.
+fn save_handover(edit tx: Tx, coordinator: Coordinator, id: Int, to: Successor) -> Claim {
+  row.required(tx.execute_one<Claim>("""
+    update {access.claims_to_hand_over(coordinator)}
+    set stage_id = {to.stage_id}, engineer_id = {to.engineer_id}
+    where id = {id} returning *
+    """))
+}
