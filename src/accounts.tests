@@ -67,7 +67,8 @@ test "a coordinator can't undo their own revocation by a request that they began
   })
 }
 
-// Each of these would succeed. Ann is account 2, and has claim 1 on stage 1. Bo is account 3.
+// Each of these would succeed. Ann is account 2, and has claim 1 on stage 1. Bo is account 3,
+// and works stage 2.
 const writes: List<(Role, Text, Text, Text)> = [
   (:coordinator, "POST", "/accounts", `{"name":"di","role":"coordinator"}`),
   (:coordinator, "POST", "/accounts/2/token", `{}`),
@@ -76,9 +77,10 @@ const writes: List<(Role, Text, Text, Text)> = [
   (:coordinator, "PUT", "/stages/1/engineers/3", `{}`),
   (:coordinator, "DELETE", "/stages/1/engineers/2", `{}`),
   (:coordinator, "POST", "/stages/1/bands", `{"low_khz":3,"high_khz":4}`),
-  (:coordinator, "DELETE", "/stages/1/bands/2", `{}`),
+  (:coordinator, "DELETE", "/stages/1/bands/3", `{}`),
   (:coordinator, "PUT", "/limits", `{"spacing_khz":1,"margin_khz":0}`),
   (:coordinator, "DELETE", "/claims/1", `{}`),
+  (:coordinator, "POST", "/claims/1/handover", `{"stage_id":2,"engineer_id":3}`),
   (:engineer, "DELETE", "/claims/1", `{}`),
   (:engineer, "POST", "/stages/1/claims", `{"frequency_khz":510000}`),
   (
@@ -103,7 +105,7 @@ test "no write is saved if its token is revoked or replaced while its body arriv
   (role, method, path, body) = writes[each(0..writes.size)]
   (ending, ended_status) = each(("DELETE", 204), ("POST", 201))
   with_server(() => {
-    (ann, _, cy) = (add_desk("ann"), add_person("bo"), add_person("cy", "coordinator"))
+    (ann, _, cy) = (add_desk("ann"), add_desk("bo"), add_person("cy", "coordinator"))
     expect ann.outcome(500_000) == "granted" and add_band(ann.stage_id, 1, 2).status() == 201
     (id, client) = if role is :engineer { (ann.id, ann.client) } else { (cy.id, cy.client) }
     token_path = "/accounts/{id}/token"

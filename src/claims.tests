@@ -1,11 +1,9 @@
 import json
 import tasks
-import server/db
 import server/scenarios { Reply, kill, set_peer, start, wait }
-import server/test_db
 import server/two_worlds
 import ./helpers {
-  Desk, add_band, add_desk, add_engineer, add_person, admin, put_limits, with_server,
+  Desk, add_band, add_desk, add_engineer, add_person, admin, put_limits, stall_writes, with_server,
 }
 
 with scenarios
@@ -266,17 +264,6 @@ test "a claim, rack or release that races the engineer's removal comes before it
       simulate(only: [], () => tasks.all(() => act.send(ann), () => remove_and_look(ann)))
     expect_in_order(act, status, seen)
   })
-}
-
-// Holds up every write to the claims for a second, as a busy database might.
-fn stall_writes() {
-  with db.Pool = db.new_pool(), db.Db = test_db.of_scene() {
-    db.transaction_no_retry(tx => {
-      tx.execute("lock table claim in exclusive mode")
-      _ = tx.one<Int>("select 1")  // This sends the lock, which was only queued.
-      wait(1s)
-    })
-  }
 }
 
 test "a claim, rack or release that's held up doesn't land after the engineer's removal is answered" {

@@ -1,5 +1,9 @@
+import tasks
 import server/scenarios { Reply, TestClient, wait }
-import ./helpers { Desk, add_band, add_engineer, add_stage, admin, open_stage, with_server }
+import ./helpers {
+  Desk, add_band, add_engineer, add_person, add_stage, admin, open_stage, stall, stall_writes,
+  with_server,
+}
 
 with scenarios
 
@@ -219,5 +223,182 @@ test "a handover needs a band of the new stage, which includes its edges" {
     // It's now the new stage's band that can't be withdrawn.
     expect admin().delete("/stages/{dee.stage_id}/bands/{band}").status() == 409
     expect admin().delete("/stages/{site.ann.stage_id}/bands/1").status() == 204
+  })
+}
+
+// ## Retries
+
+fn with_key(client: TestClient) -> TestClient { client.with_header("idempotency-key", "k") }
+
+test "a retry gets the first reply and doesn't undo a later handover, until the claim is released" {
+  set_time_limit(120s)
+  at_festival(site => {
+    _ = simulate(only: [:lost_reply], () => send_handover(with_key(admin()), site.id, site.bob))
+    expect send_handover(with_key(admin()), site.id, site.bob).body == site.held_by(site.bob)
+
+    expect site.hand_to(site.ann).status() == 200
+    again = send_handover(with_key(admin()), site.id, site.bob)
+    expect again.status() == 200 and again.body == site.held_by(site.bob)
+    expect send_handover(with_key(admin()), site.id, site.cat).text_at("code") == "key_reused"
+    expect site.is_held_by(site.ann)
+
+    expect site.ann.release(site.id).status() == 204
+    expect send_handover(with_key(admin()), site.id, site.bob).status() == 409
+  })
+}
+
+test "the retry of a claim that's been handed over doesn't take it back, or say who has it" {
+  at_festival(site => {
+    retrying = Desk { ..site.ann, client: with_key(site.ann.client) }
+    first = retrying.ask(510_000)
+    expect send_handover(admin(), first.int_at("id"), site.bob).status() == 200
+
+    before = listed_by(admin())
+    expect retrying.ask(510_000).body == first.body and listed_by(admin()) == before
+  })
+}
+
+// ## Races
+
+// The ways in which an engineer can end a claim.
+type Ending = release | rack
+
+fn Ending.send(self, desk: Desk, id: Int) -> Int {
+  match self {
+    :release => desk.release(id).status()
+    :rack => desk.replace(id).status()
+  }
+}
+
+test "of a handover and the old stage's release or rack at once, just one succeeds" {
+  set_time_limit(120s)
+  (ending, ended, claims_left) = each((Ending.release, 204, 0), (Ending.rack, 201, 1))
+  at_festival(site => {
+    statuses = simulate(only: [], () => {
+      tasks.all(() => ending.send(site.ann, site.id), () => site.hand_to(site.bob).status())
+    })
+
+    if statuses == (404, 200) {
+      expect site.is_held_by(site.bob)
+    } else {
+      expect statuses == (ended, 404) and listed_by(site.bob.client) == "[]"
+      expect admin().get("/claims").int_at("items.size") == claims_left
+    }
+  })
+}
+
+// An engineer's write waits here once its transaction has begun, so what it goes on to read is old.
+fn stall_engineer(desk: Desk) {
+  stall("select from assignment where engineer_id = {desk.id} for update")
+}
+
+test "a release or rack that began before a handover was answered doesn't land after it" {
+  ending = each(Ending.all)
+  at_festival(site => {
+    (_, (status, ended_at), handed_at) = tasks.all(
+      () => stall_engineer(site.ann),
+      () => {
+        wait(200ms)
+        (ending.send(site.ann, site.id), Clock.now())
+      },
+      () => {
+        wait(400ms)
+        expect site.hand_to(site.bob).status() == 200
+        Clock.now()
+      },
+    )
+
+    expect handed_at < ended_at and status == 404 and site.is_held_by(site.bob)
+  })
+}
+
+test "nobody finds the frequency free during a handover, even one that's cut short" {
+  set_time_limit(120s)
+  at_festival(site => {
+    (reply, rival, look) = simulate(() => {
+      tasks.all(
+        () => site.hand_to(site.bob),
+        () => site.cat.ask(500_000),
+        () => admin().get("/claims"),
+      )
+    })
+
+    wholes = ["[{site.granted}]", "[{site.held_by(site.bob)}]"]
+    expect rival.end is not :status(201) and wholes.has(listed_by(admin()))
+    if look.end is :status(200) { expect wholes.has(look.json_at("items")) }
+    if reply.end is :status(200) { expect site.is_held_by(site.bob) }
+  })
+}
+
+test "two handovers at once both succeed, as if they took turns" {
+  set_time_limit(120s)
+  at_festival(site => {
+    dee = open_stage("Field", "Dee")
+    replies = simulate(only: [], () => tasks.map([site.bob, dee], desk => site.hand_to(desk).body))
+    expect replies == [site.held_by(site.bob), site.held_by(dee)]
+    expect site.is_held_by(site.bob) or site.is_held_by(dee)
+  })
+}
+
+test "of a handover and the withdrawal of the new stage's band, just one succeeds" {
+  set_time_limit(120s)
+  at_festival(site => {
+    (handover, withdrawal) = simulate(only: [], () => {
+      tasks.all(
+        () => site.hand_to(site.bob),
+        () => admin().delete("/stages/{site.bob.stage_id}/bands/2").status(),
+      )
+    })
+
+    if withdrawal == 204 {
+      expect handover.text_at("code") == "out_of_band" and site.is_held_by(site.ann)
+    } else {
+      expect (handover.status(), withdrawal) == (200, 409) and site.is_held_by(site.bob)
+    }
+  })
+}
+
+test "a handover that races the new engineer's removal comes before it, or is refused" {
+  set_time_limit(120s)
+  at_festival(site => {
+    (reply, seen) = simulate(only: [], () => {
+      tasks.all(
+        () => site.hand_to(site.bob),
+        () => {
+          remove(site.bob)
+          listed_by(admin())
+        },
+      )
+    })
+
+    if reply.status() != 200 { expect reply.text_at("code") == "not_on_crew" }
+    expect site.is_held_by(if reply.status() == 200 { site.bob } else { site.ann })
+    expect listed_by(admin()) == seen
+  })
+}
+
+test "a handover that's held up doesn't land after its token's end or its engineer's removal" {
+  ends_token = each(true, false)
+  at_festival(site => {
+    cy = add_person("Cy", "coordinator")
+    (_, status, was_handed_over) = tasks.all(
+      stall_writes,
+      () => {
+        wait(200ms)
+        send_handover(cy.client, site.id, site.bob).status()
+      },
+      () => {
+        wait(400ms)
+        if ends_token {
+          expect admin().delete("/accounts/{cy.id}/token").status() == 204
+        } else {
+          remove(site.bob)
+        }
+
+        site.is_held_by(site.bob)
+      },
+    )
+
+    expect status == 200 and was_handed_over
   })
 }

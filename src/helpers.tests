@@ -1,8 +1,9 @@
 // Steps that the scenes share. A scene runs the real server beside an empty database, on a
 // simulated network and clock.
 import json
+import sql
 import server/db { Schema }
-import server/scenarios { Reply, TestClient, as_user }
+import server/scenarios { Reply, TestClient, as_user, wait }
 import server/test_db
 import ./database
 import ./main as server
@@ -79,3 +80,17 @@ pub fn Desk.outcome(self, frequency_khz: Int) -> Text {
   expect reply.status() == 409
   reply.text_at("code")
 }
+
+// Holds a lock for a second, as a busy database might.
+pub fn stall(lock: sql.Statement) {
+  with db.Pool = db.new_pool(), db.Db = test_db.of_scene() {
+    db.transaction_no_retry(tx => {
+      tx.execute(lock)
+      _ = tx.one<Int>("select 1")  // This sends the lock, which was only queued.
+      wait(1s)
+    })
+  }
+}
+
+// Holds up every write to the claims.
+pub fn stall_writes() { stall("lock table claim in exclusive mode") }
