@@ -1,3 +1,4 @@
+import json
 import random
 import sql
 import server/db { Schema }
@@ -163,6 +164,22 @@ fn Model.release(edit self, engineer: Person, held: ModelClaim) {
   if may_release { @claims.retain(each => each != held) }
 }
 
+fn Model.hand_over(edit self, held: ModelClaim, engineer: Person, stage_id: Int) {
+  body = json.object().put("stage_id", stage_id).put("engineer_id", engineer.id).finish()
+  reply = admin().post("/claims/{held.id}/handover", body)
+  handed = ModelClaim { ..held, stage_id, engineer_id: engineer.id }
+  if handed == held {
+    expect reply.status() == 200
+  } else if not @crew.has((engineer.id, stage_id)) {
+    expect reply.text_at("code") == "not_on_crew"
+  } else if not covers(@bands, stage_id, held.khz) {
+    expect reply.text_at("code") == "out_of_band"
+  } else {
+    expect reply.status() == 200
+    @claims = @claims.map(each => if each == held { handed } else { each })
+  }
+}
+
 fn claims_seen_by(client: TestClient) -> List<ModelClaim> {
   reply = client.get("/claims")
   List.filled_by(reply.int_at("items.size"), i => ModelClaim {
@@ -185,10 +202,10 @@ test "the desk agrees with plain lists while crews, bands and limits change" (se
       model.approve(stage_id, 500_000 + 1000 * at, 504_000 + 1000 * at)
     }
 
-    for _ in 0..63 {
+    for _ in 0..76 {
       (engineer, stage_id) = (engineers[rng.below(3)], stages[rng.below(2)])
       khz = 500_000 + 100 * rng.below(51)  // On this grid, edges and ties are common.
-      match rng.below(15) {
+      match rng.below(18) {
         0 => model.join_or_leave(engineer, stage_id)
         1 => model.approve(stage_id, khz, khz + 1000 * rng.below(4))
         2 => if rng.choice(copy model.bands) is some(band) { model.withdraw(band) }
@@ -202,6 +219,9 @@ test "the desk agrees with plain lists while crews, bands and limits change" (se
 
           replaced = model.claims.filter(_ => rng.below(4) == 0)
           model.ask_for_rack(engineer, stage_id, mics, (khz, khz + 300), replaced)
+        }
+        8..=10 => if rng.choice(copy model.claims) is some(held) {
+          model.hand_over(held, engineer, stage_id)
         }
         else => model.ask(engineer, stage_id, khz)
       }
