@@ -1,7 +1,7 @@
 #!/usr/bin/env python3
 """Runs two copies of the built server on one database. Engineers race for frequencies and racks
-through both, and against their own removal, and a coordinator races their revocation. The engineers
-then fill the site to its quota, where each route does the most work that it can."""
+through both, and against handovers and their own removal, and a coordinator races their revocation.
+The engineers then fill the site to its quota, where each route does the most work that it can."""
 import contextlib
 import http.client
 import itertools
@@ -126,6 +126,38 @@ def race_racks(desks):
         release_all()
 
 
+def successor(desk):
+    stage, token = desk
+    return {"stage_id": stage, "engineer_id": call(token, "GET", "/me")[1]["id"]}
+
+
+def race_handover(desks, replaces):
+    """A claim is handed over while its engineer releases or replaces it, and others ask for it."""
+    stage, token = desks[0]
+    held = call(token, "POST", f"/stages/{stage}/claims", {"frequency_khz": 500_000})[1]
+    path, to = f"/claims/{held['id']}", successor(desks[1])
+
+    def end():
+        if not replaces:
+            return call(token, "DELETE", path, copy=1)[0]
+        body = {"mics": [mic(510_000, 510_000, 1)], "replaces": [held["id"]]}
+        return call(token, "POST", f"/stages/{stage}/racks", body, copy=1)[0]
+
+    with ThreadPoolExecutor(6) as pool:
+        ending = pool.submit(end)
+        handover = pool.submit(call, ADMIN, "POST", f"{path}/handover", to)
+        rivals = list(pool.map(lambda turn: claim(desks, turn, 500_000), range(2, 6)))
+    statuses = (ending.result(), handover.result()[0])
+    claims = admin("GET", "/claims")["items"]
+    if statuses == (404, 200):
+        assert claims == [{**held, **to}] and rivals == ["too_close"] * 4, (claims, rivals)
+    else:
+        assert statuses == (201 if replaces else 204, 404), statuses
+        assert all(each["id"] != held["id"] for each in claims), claims
+    release_all()
+    return statuses[1] == 200
+
+
 def remove_while_busy(name):
     """An engineer claims and releases from eight threads, until they're removed from their stage."""
     stage, token = add_desk(name)
@@ -205,6 +237,10 @@ def fill(desks):
     with timed("the blockers on a full site"):
         assert len(admin("GET", f"/blockers?frequency_khz={middle}")["blockers"]) > 400
 
+    held, to = admin("GET", f"/claims?stage_id={desks[0][0]}")["items"][0], successor(desks[1])
+    with timed("a handover on a full site"):
+        assert admin("POST", f"/claims/{held['id']}/handover", to) == {**held, **to}
+
     # Two carriers within the margin of each other give the database's rules the most to rule out.
     admin("PUT", "/limits", {"spacing_khz": 1, "margin_khz": 50})
     admin("DELETE", f"/claims/{admin('GET', '/claims')['items'][-1]['id']}")
@@ -256,6 +292,28 @@ def busy_site(desks):
         list(workers)
 
 
+@contextlib.contextmanager
+def wandering_guests(desks):
+    """Four of the highest claims keep being handed from one of these stages to the next."""
+    done = threading.Event()
+    successors = [successor(desk) for desk in desks]
+
+    def work(turn, held):
+        for to in itertools.cycle(successors):
+            reply = call(ADMIN, "POST", f"/claims/{held['id']}/handover", to, turn % 2)
+            assert reply == (200, {**held, **to}), reply
+            if done.is_set():
+                return
+
+    with ThreadPoolExecutor(4) as pool:
+        workers = pool.map(work, range(4), admin("GET", "/claims")["items"][-4:])
+        try:
+            yield
+        finally:
+            done.set()
+        list(workers)
+
+
 def fill_with_racks(desks):
     # These are as in `fill`, but higher, so that there are phantoms far below them too.
     clean = [49_000_000 + 100 * (2 * 503 * k + k * k % 503) for k in range(500)]
@@ -275,6 +333,8 @@ def fill_with_racks(desks):
     # Each microphone has to try all of its tunings, since only the last is free.
     assert rack_in_time("the largest rack", desks, largest) == shares[0]
     with busy_site(desks[-4:]), timed("the largest rack, while others claim and release"):
+        assert rack(desks, 0, largest_rack(desks[0], 1)) == shares[0]
+    with wandering_guests(desks[-4:]), timed("the largest rack, while claims are handed over"):
         assert rack(desks, 0, largest_rack(desks[0], 1)) == shares[0]
     with timed("four of the largest racks at once"):
         assert racks_at_once(desks, [largest_rack(desk, 1) for desk in desks[:4]]) == shares[:4]
@@ -300,6 +360,9 @@ def main():
             race(desks)
         with timed("five races of 32 racks"):
             race_racks(desks)
+        with timed("forty races of a handover"):
+            handed = sum(race_handover(desks, replaces) for replaces in [False, True] * 20)
+        print(f"the handover came first in {handed}", flush=True)
         with timed("ten removals of a busy engineer"):
             for n in range(10):
                 remove_while_busy(f"busy stage {n}")
