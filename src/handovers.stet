@@ -1,13 +1,14 @@
 // A coordinator hands a claim over to another stage, or to another engineer.
 import error
 import json { Json }
-import server/db { Tx }
+import server/db { Db, Tx }
 import server/http
 import server/row
 import server/verbs { Verbs }
 import ./access { ActingCoordinator, Coordinator, Login }
 import ./accounts { Account }
 import ./claims { Claim }
+import ./spectrum
 import ./stages
 
 pub fn add_routes(edit router: http.Router<Login>) {
@@ -18,6 +19,42 @@ data Successor is Json { stage_id: Int, engineer_id: Int }
 
 // The frequencies in use stay as they are, so the site needs no check of its spacing or phantoms.
 fn hand_over(acting: ActingCoordinator, edit tx: Tx, id: Int, to: Successor) -> Claim {
+  // The claim that was asked for is handed to whom it was asked for.
+  claim before load_claim(_, _, loaded) { loaded == id }
+  claim before save_handover(_, _, saved, successor) { saved == id and successor == to }
+
+  // The coordinator is shown what was saved, or else a claim that was already where they wanted it.
+  claim if save_handover returned _ { succeeds }
+  claim if succeeds and save_handover called {
+    last save_handover returned saved and result == saved
+  }
+
+  claim if succeeds and save_handover never called {
+    last load_claim returned held
+      and result == held
+      and held.stage_id == to.stage_id
+      and held.engineer_id == to.engineer_id
+  }
+
+  // Unless a lookup or the database fails, it's only refused for the crew or the bands.
+  claim if fails
+      and save_handover never called
+      and load_claim never failed
+      and check_exists never failed
+      and access.hold_assignment never failed
+      and claims.load_bands never failed {
+    (last access.hold_assignment(_, _, stage_id, engineer_id) returned false
+        and stage_id == to.stage_id
+        and engineer_id == to.engineer_id)
+      or (last load_claim returned held
+        and last claims.load_bands(_, viewer) returned bands
+        and viewer.stage_id == to.stage_id
+        and not spectrum.is_in_band(bands, held.frequency_khz))
+  }
+
+  // Its one write is the update, so it doesn't release the claim or add another.
+  claim never uses Db.write except [save_handover]
+
   coordinator = acting.coordinator
   held = load_claim(edit tx, coordinator, id)
   check_exists(edit tx, coordinator, to)

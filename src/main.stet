@@ -54,6 +54,22 @@ claim before racks.save_rack(_, engineer, rack, frequencies) inside db.change {
     }
 }
 
+// A claim is only handed to a stage that has a band for it, as that transaction read them, and to
+// an engineer whom it found on that stage's crew.
+claim before handovers.save_handover(_, _, id, to) inside db.change {
+  last handovers.load_claim(_, _, loaded) returned held
+    and loaded == id
+    and last claims.load_bands(_, viewer) returned approved
+    and viewer.stage_id == to.stage_id
+    and spectrum.is_in_band(approved, held.frequency_khz)
+}
+
+claim before handovers.save_handover(_, _, _, to) inside db.change {
+  last access.hold_assignment(_, _, stage_id, engineer_id) returned true
+    and stage_id == to.stage_id
+    and engineer_id == to.engineer_id
+}
+
 // Limits are only saved if the carriers that the same transaction read keep to them.
 claim before site.save_limits(_, _, limits) inside db.change {
   last site.load returned current and spectrum.is_clean(current.carriers, limits)
