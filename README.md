@@ -52,6 +52,7 @@ Frequencies are whole kilohertz, from 1 to 100,000,000. Each route takes a beare
 | `POST /stages/:id/racks/preview` | its engineers, coordinator | Gives the `{frequencies_khz}` that the rack would get, or its refusal. It saves and reserves nothing |
 | `GET /claims?stage_id=` | anyone signed in | Lists the active claims of the stages that they see, or of one |
 | `DELETE /claims/:id` | its stage's engineers, coordinator | Releases it |
+| `POST /claims/:id/handover` | coordinator | Hands it to `{stage_id, engineer_id}`, as below, or is 409 `not_on_crew` or `out_of_band` |
 | `GET /blockers?frequency_khz=` | coordinator | Lists the claims in the way, with their stages and engineers, and the reasons |
 
 A `label`, such as "Lead vocal", is optional. Like a name, it has 1 to 100 characters and can't be
@@ -84,6 +85,19 @@ with `out_of_band` if none of its tunings is in the stage's bands, and else `no_
 **A refusal doesn't prove that no arrangement exists.** No choice is revisited, so the same
 microphones may fit in another order, or with other ranges.
 
+## Handovers
+When a guest walks to another stage with their microphone on, a coordinator hands its claim over:
+
+    as $ADMIN_TOKEN /claims/3/handover --json '{"stage_id": 2, "engineer_id": 3}'
+
+The reply is the claim, with the same id, frequency, label and `claimed_at`. The frequency is never
+free in between, and from then on it's an ordinary claim of the new stage. The engineer has to work
+that stage, and **the stage needs an approved band for the frequency**, so approve one first if it
+has none.
+
+The stage may be the one that it's on already, as at a change of shift. If the engineer is the same
+too, the reply is 200 and nothing changes. A handover works on a full site.
+
 ## What's proved
 These hold for all frequencies and limits, in any call that returns.
 - On a clean site, the radio check accepts a frequency exactly when it's in one of the bands and the
@@ -109,6 +123,11 @@ These hold for all frequencies and limits, in any call that returns.
   the body is read, that only refuses if a claim in `replaces` isn't found, the site would have over
   500 claims, placing fails, or the database does. Finding the replaced claims is only tested, and so
   is saving the rack whole, with each label on the right claim.
+- Going by what the same transaction read, a handover is only saved if the new stage has a band for
+  the frequency, and the engineer was found on its crew. Looking up the crew is only tested.
+- Once the caller is let in and the claim, stage and account are found, a handover is only refused
+  for the crew or the bands, or if the database fails. It answers with the claim that it saved, or
+  with one that already had that stage and engineer. The refusals' words and codes are only tested.
 - The report on blockers has every claim that's in the way and no others, with every carrier that's
   too close and every phantom that the frequency would cause or suffer. It shows each phantom's
   carriers and frequency correctly, and repeats nothing if the rows that it was given don't.
@@ -120,17 +139,18 @@ The proofs stop at the SQL. They know which functions were called and with what,
 a statement reads or changes. So that the *saved* site is clean isn't proved, and is checked at run
 time instead.
 
-The compiler also checks that only twelve functions write, and which of them may call the functions
+The compiler also checks that only thirteen functions write, and which of them may call the functions
 in src/access.stet that open the claims or the limits for writing. A new function there would get
 past that. It checks too that the handler of a claim only reaches the database to load the site,
 load its stage's bands and save the claim. A rack's handler also loads the claims that it replaces,
-and a preview's only does the loading. The site that they load doesn't say whose a frequency is.
+and a preview's only does the loading. The site that they load doesn't say whose a frequency is. A
+handover's handler only writes through the function that saves it.
 
 ## What's checked at run time
 Whichever route or program sends it, Postgres refuses a commit that:
 - leaves two claims closer than the spacing, or a claim outside its stage's bands
 - adds a claim or sets a margin that puts a phantom within the margin of another carrier
-- adds a claim for an engineer who doesn't work that stage
+- adds a claim for an engineer who doesn't work that stage, or hands one over to them
 - changes a claim's frequency, or deletes the limits.
 
 Writers take turns at those checks, so of two that conflict, at most one commits. The handlers'
@@ -143,22 +163,29 @@ interfere, so release those through the earlier build first.
   statements that go round the handlers, at read committed.
 - That the SQL reads and writes the right rows, including each blocker's stage and engineer. Grants,
   racks, previews, blockers and their reasons are compared with the model, and so is a desk whose
-  crews, bands and limits keep changing.
+  crews, bands and limits keep changing while its claims are handed over.
 - Races: claims and racks against each other, against new limits and against a band's withdrawal, a
   claim, a rack or a release against its engineer's removal, and each write against the end of its
   token. test/festival.py also races 32 engineers across two real copies of the server, removes busy
   engineers, revokes a coordinator who keeps renewing their token, and fills the site.
 - That nobody sees part of a rack, even if it's cut short, and what its retry gets.
+- That a handover changes only the stage and the engineer, never leaves the frequency free, and
+  changes nothing if it's refused, and what its retry gets.
+- That a release or a rack of the old stage doesn't land after a handover, even if it began before.
+  Handovers are also raced against each other, the withdrawal of the new stage's band and the new
+  engineer's removal.
 - That the largest rack on a full site is answered within ten seconds, and that it's still granted
-  while others keep claiming and releasing.
+  while others keep claiming and releasing, or handing claims over.
 - Sign-in, and who may see and change what.
 - That a claim or a question about blockers gets 503 while the database is down.
 - That an engineer is sent the same replies, refusals included, whichever other stage holds a
   frequency. How long they take isn't compared.
 
-Timed by hand with 500 claims, a refusal takes about 10 ms, a grant 25 ms, and new limits 0.1 to
-0.6 s. Most of the last two is the database's own check, which grows with the square of the claims.
+Timed by hand with 500 claims, a refusal or a handover takes about 10 ms, a grant 25 ms, and new
+limits 0.1 to 0.6 s. Most of the last two is the database's own check, which grows with the square
+of the claims.
 
 On that site, the largest rack takes about 0.7 s, of which 0.5 s is that check, and its preview 0.15
-to 0.3 s. While four engineers claimed and released without a pause, it took up to 4.5 s. Racks that
-arrive together take turns, so the last of 15 such racks waited 9 to 10 s.
+to 0.3 s. While four engineers claimed and released without a pause, it took up to 4.5 s, and
+while four claims were handed over without a pause, about 6 s. Racks that arrive together take
+turns, so the last of 15 such racks waited 9 to 10 s.
