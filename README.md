@@ -99,52 +99,57 @@ The stage may be the one that it's on already, as at a change of shift. If the e
 too, the reply is 200 and nothing changes. A handover works on a full site.
 
 ## What's proved
-These hold for all frequencies and limits, in any call that returns.
-- On a clean site, the radio check accepts a frequency exactly when it's in one of the bands and the
-  site is still clean with it. It also gives the right reason for a refusal. That reason's words and
-  code are only tested.
-- The check of new limits passes exactly when the site is clean under them.
-- Going by what the same transaction read, a claim is only saved if it's in band and keeps a clean
-  site clean, and new limits only if the site is clean under them. No two claims rely on one read,
-  and no transaction both adds a claim and sets the limits.
-- Unless the database fails, their handlers succeed just when they've sent the claim or the limits
-  to be saved, and answer with that claim or those limits.
-- Once its engineer is let in, a claim is only refused if it's out of band, the site wouldn't be
-  clean with it, the site has 500 claims already, or the database fails or refuses to save it.
-  Likewise, a coordinator's limits are sent to be saved whenever the site is clean under them.
-- On a clean site, each of a rack's microphones gets its lowest tuning that's in band, isn't avoided
-  and keeps the site clean, taking those with the fewest tunings first, and ties as listed. Placing
-  only fails at the first that has no such tuning, and gives the right reason. The refusal's words,
-  number and code are only tested.
-- Going by what the same transaction read, a rack is only saved if all of it is in band, and if it
-  keeps a clean site clean and within 500 claims, once the replaced claims are gone. No two racks
-  rely on one read, and a transaction that saves one doesn't set the limits or add a single claim.
-- A rack and a preview get their frequencies from the same function. Once the caller is let in and
-  the body is read, that only refuses if a claim in `replaces` isn't found, the site would have over
-  500 claims, placing fails, or the database does. Finding the replaced claims is only tested, and so
+The rules below hold for all frequencies and limits. They share these gaps:
+- **The proofs stop at the SQL.** They go by what a request read from the database, and "saved" means
+  sent to it. That the right rows are found and changed is only tested. That the saved site stays
+  clean, even when claims arrive together, is checked at run time.
+- **They start once the caller is let in and the request is read.** Who may do what, and the JSON,
+  words and codes of the replies, are only tested.
+- **Any request can still fail** if the database fails or refuses it, or if it runs out of time.
+- **"Clean" leaves out phantoms below zero,** as the warning at the top says.
+
+Claims and limits:
+- On a clean site, a claim is granted exactly when it's in one of its stage's bands, the site stays
+  clean with it, and the site has fewer than 500 claims. The check tells rightly whether it's out of
+  band, too close or intermodulating.
+- New limits are saved exactly when the site is clean under them.
+- The caller is told of success just when the claim or the limits were saved, and is shown those.
+- Each claim or rack is checked against a read of the site of its own. One request never saves more
+  than one of these kinds: single claims, racks and limits.
+
+Racks:
+- A rack is only saved if all of it is in band, and it keeps a clean site clean and within 500
+  claims, counting the replaced claims as gone. Finding and releasing those is only tested, and so
   is saving the rack whole, with each label on the right claim.
-- Going by what the same transaction read, a handover is only saved if the new stage has a band for
-  the frequency, and the engineer was found on its crew. Looking up the crew is only tested.
-- Once the caller is let in and the claim, stage and account are found, a handover is only refused
-  for the crew or the bands, or if the database fails. It answers with the claim that it saved, or
-  with one that already had that stage and engineer. The refusals' words and codes are only tested.
-- The report on blockers has every claim that's in the way and no others, with every carrier that's
-  too close and every phantom that the frequency would cause or suffer. It shows each phantom's
-  carriers and frequency correctly, and repeats nothing if the rows that it was given don't.
-- Without the carriers that the search for blockers names, a clean site has room for that frequency.
-- No handler writes until the same transaction has checked the caller's token again. That the
-  check refuses a revoked token, and makes a revocation wait, is only tested.
+- On a clean site, each microphone gets its lowest tuning that's in band, isn't avoided and keeps the
+  site clean. Those with the fewest tunings go first, and ties go as listed.
+- On a clean site, a rack is only refused if a claim in `replaces` isn't found, the site would have
+  over 500 claims, or a microphone has no such tuning. Placing stops at the first of those, with the
+  right reason. Its number in the message is only tested.
+- A preview gets its frequencies, or its refusal, from the same function as a rack.
 
-The proofs stop at the SQL. They know which functions were called and with what, but not which rows
-a statement reads or changes. So that the *saved* site is clean isn't proved, and is checked at run
-time instead.
+Handovers:
+- A handover is only saved if the new stage has a band for the frequency, and the engineer was found
+  on its crew. Once the claim, stage and account are found, it's refused for nothing else.
+- It answers with the claim that it saved, or with one that already had that stage and engineer.
+  That the frequency is never free, and that the old stage can no longer release it, is only tested.
 
-The compiler also checks that only thirteen functions write, and which of them may call the functions
-in src/access.stet that open the claims or the limits for writing. A new function there would get
-past that. It checks too that the handler of a claim only reaches the database to load the site,
-load its stage's bands and save the claim. A rack's handler also loads the claims that it replaces,
-and a preview's only does the loading. The site that they load doesn't say whose a frequency is. A
-handover's handler only writes through the function that saves it.
+Blockers:
+- The report has every claim that's in the way and no others, with every carrier that's too close
+  and every phantom that the frequency would cause or suffer. It shows each phantom's carriers and
+  frequency correctly, and adds no repeats. Each blocker's stage and engineer are only tested.
+- With the blockers gone, a clean site would stay clean with that frequency. A claim for it may
+  still be out of band, or find the site full.
+
+Writes:
+- No route writes until the same transaction has run the token check. It's only tested that this
+  check gets the caller's own token, refuses a revoked one, and makes a revocation wait. It skips the
+  admin's token, which no request can revoke.
+- Only the thirteen functions listed in src/main.stet write, and only five of them may open the
+  claims or the limits for writing. A new function in src/access.stet could open them to the rest.
+- A claim, a rack and a preview read only the limits, the frequencies in use, their stage's bands and
+  any claims to be replaced. Those frequencies don't say whose they are.
+- A preview writes nothing, and a handover only writes through the function that saves it.
 
 ## What's checked at run time
 Whichever route or program sends it, Postgres refuses a commit that:
