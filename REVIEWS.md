@@ -58,3 +58,67 @@ These are already settled, and still behave as described:
 - Slow bodies across a handover or a revocation, which saved nothing. If the body ends 3 s or more
   after the revocation, the server library answers 503 rather than 401.
 - Full sites, a rack that replaces 499 claims, and 48 previews at once with the largest margin.
+
+## 2027-01-06, of ec4a32d
+The code is the same as above, and this review looked where that one didn't. It found two bugs, both
+on a nearly full site with busy writers. No wrong grant, lost claim or access to another stage's
+claims was seen. The bug above wasn't tried again.
+
+### Bug: on a busy site, the largest rack can take 30 seconds, or time out
+**Input.** Use the release build with a new database (Postgres 15, four cores). Let f(k) be
+49000000 + 100 × (1006k + k² mod 503), as in test/festival.py's `fill_with_racks`.
+1. Set spacing 300 and margin 99. Add 34 stages, each with the band 1–100000000 and its own engineer.
+2. One of them claims f(32) to f(467), and 32 others claim one each of f(468) to f(499).
+3. The engineers of the highest 16 each keep releasing their claim and claiming it again, without a
+   pause. They send single claims, and no racks.
+4. Two seconds later, the remaining stage sends a rack of 32 microphones. Microphone k, from 0, tunes
+   from f(k) − 19999s to f(k) in steps of s. That's 1181 for k = 4, 6, 12, 21, 28 and 31, and 1201
+   for the rest.
+
+**Right answer.** 201 within ten seconds. NOTES.md promises that of the largest rack on a nearly full
+site, besides its wait for other racks that arrive with it, and there were none. It also says that
+other writes are made to wait if the rack keeps losing to them. Without step 3, it takes 1.5 s.
+
+**What it did.** Four of eight tries were late, at 11.6, 18.0, 18.6 and 29.4 s. During the last of
+those, another engineer's valid claim got 503 after 30 s.
+
+**How far it reaches.** Four busy engineers are enough if the rack is sent again as soon as it's
+answered, replacing the 32 claims that it last got. Four in a row took 6.0, 11.0, 11.9 and 10.4 s. On
+`stet build`'s program and a used database, with 50 `avoid` ranges that rule nothing out, two of four
+got **503 after 31 s**, and the others took 12 and 19 s. There, eight engineers who each paused a
+second between requests still made it take 14 s, but only 5 s on the release build. With steps of 1,
+which is the rack that test/festival.py races against other writes, it never took over 8 s.
+
+### Bug: a valid single claim sometimes gets 500 on that site
+**Input.** As above, with 8 or 16 busy engineers, and the racks sent one after another. It also
+happened with steps of 1. The request is one of step 3's claims, for a frequency that's free.
+
+**Right answer.** 201, by rule 5 in NOTES.md. The database was up, and the claim hadn't waited out
+its 30 seconds.
+
+**What it did.** It got 500, "this needs more CPU time than a request's limit of 250 ms: it may have
+been done, so check before you try again". Nothing was saved, and a retry got 201. It's rare: three
+times in several thousand claims, one of them on the release build. It wasn't seen without racks.
+
+### For the owner to decide
+- **A keyed retry of a revocation gets 204 while the account has a working token,** if one was issued
+  in between. That agrees with NOTES.md, and belongs with the stale retries above.
+- **A coordinator who renews their own token and loses the reply is locked out,** since the retry
+  gets 401. Another coordinator has to issue one. Should README.md warn of that?
+- **A mistaken filter on `GET /claims` gets 200.** A stage that doesn't exist looks empty, and
+  `?stage=1` or an empty `?stage_id=` lists every stage that the caller sees. So a coordinator's script
+  that clears one stage could clear the site. Should those get 404 and 400?
+
+### What else was tried
+- Forty races each: withdrawing both bands that cover a claim, a handover against its band's
+  withdrawal, two handovers that swap stages, two racks that replace one claim, and two coordinators
+  who revoke each other. All were answered as if they took turns.
+- 32 engineers sending small racks and releases in 470–608 MHz, at the default limits. None of about
+  8,000 requests got a 5xx or took over 1.5 s.
+- Upgrading from 1665e02, which has no racks or labels, with both builds running at once, a keyed
+  retry across them and a handover behind the old one's back, and then going back to it.
+- Restoring a `pg_dump`, changing `ADMIN_TOKEN`, and README.md's first steps and rack as written.
+- Hanging up at six moments of a full site's rack and retrying under its key, a retry under a new
+  token, one key on two paths, and one key on a preview and then its rack.
+- An engineer of two stages replacing one's claim from the other, megahertz in place of kilohertz,
+  misspelled and repeated fields, and a rack's body of 56 KB.
