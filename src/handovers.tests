@@ -228,33 +228,75 @@ test "a handover needs a band of the new stage, which includes its edges" {
 
 // ## Retries
 
-fn with_key(client: TestClient) -> TestClient { client.with_header("idempotency-key", "k") }
+fn with_key(client: TestClient, key: Str = "k") -> TestClient {
+  client.with_header("idempotency-key", key)
+}
 
-test "a retry gets the first reply and doesn't undo a later handover, until the claim is released" {
+fn Desk.with_key(self, key: Str) -> Desk { Desk { ..self, client: with_key(@client, key) } }
+
+fn expect_already_done(reply: Reply) {
+  expect reply.status() == 409 and reply.text_at("code") == "already_done"
+}
+
+test "a handover's retry gets the first reply, until the claim is handed on or released" {
   set_time_limit(120s)
   at_festival(site => {
     _ = simulate(only: [:lost_reply], () => send_handover(with_key(admin()), site.id, site.bob))
-    expect send_handover(with_key(admin()), site.id, site.bob).body == site.held_by(site.bob)
-
-    expect site.hand_to(site.ann).status() == 200
     again = send_handover(with_key(admin()), site.id, site.bob)
     expect again.status() == 200 and again.body == site.held_by(site.bob)
-    expect send_handover(with_key(admin()), site.id, site.cat).text_at("code") == "key_reused"
-    expect site.is_held_by(site.ann)
+
+    for later in [site.cat, site.ann] {
+      expect site.hand_to(later).status() == 200
+      expect_already_done(send_handover(with_key(admin()), site.id, site.bob))
+      expect send_handover(with_key(admin()), site.id, site.cat).text_at("code") == "key_reused"
+      expect site.is_held_by(later)
+    }
 
     expect site.ann.release(site.id).status() == 204
-    expect send_handover(with_key(admin()), site.id, site.bob).status() == 409
+    expect_already_done(send_handover(with_key(admin()), site.id, site.bob))
   })
 }
 
-test "the retry of a claim that's been handed over doesn't take it back, or say who has it" {
-  at_festival(site => {
-    retrying = Desk { ..site.ann, client: with_key(site.ann.client) }
-    first = retrying.ask(510_000)
-    expect send_handover(admin(), first.int_at("id"), site.bob).status() == 200
+test "once a claim is handed over, its retry is answered as if it had been released" {
+  with_server(() => {
+    (ann, bob) = (open_stage("Main", "Ann").with_key("k"), open_stage("Tent", "Bob"))
+    first = ann.ask(500_000)
+    id = first.int_at("id")
+    expect first.status() == 201 and ann.ask(500_000).body == first.body
 
-    before = listed_by(admin())
-    expect retrying.ask(510_000).body == first.body and listed_by(admin()) == before
+    expect send_handover(admin(), id, ann).status() == 200
+    again = ann.ask(500_000)
+    expect again.status() == 201 and again.body == first.body
+
+    handed = send_handover(admin(), id, bob)
+    stale = ann.ask(500_000)
+    expect_already_done(stale)
+    expect handed.int_at("stage_id") == bob.stage_id and handed.int_at("engineer_id") == bob.id
+    expect listed_by(admin()) == "[{handed.body}]"
+
+    // So it doesn't say who has it, or even that anyone does.
+    expect bob.release(id).status() == 204
+    released = ann.ask(500_000)
+    expect released.body == stale.body
+    expect released.header("x-already-done") == stale.header("x-already-done")
+  })
+}
+
+test "a rack's retry gets 409 once any of its claims is handed over, and other retries don't" {
+  with_server(() => {
+    (ann, bob) = (open_stage("Main", "Ann"), open_stage("Tent", "Bob"))
+    mic = `{"low_khz":470000,"high_khz":608000,"step_khz":25}`
+    (path, body) = ("/stages/{ann.stage_id}/racks", "\{\"mics\":[{mic},{mic}]}")
+    rack = with_key(ann.client, "rack").post(path, body)
+    expect rack.int_at("claims.0.frequency_khz") == 470_000
+      and rack.int_at("claims.1.frequency_khz") == 470_300
+    single = ann.with_key("single").ask(500_000)
+
+    handed = send_handover(admin(), rack.int_at("claims.1.id"), bob)
+    expect_already_done(with_key(ann.client, "rack").post(path, body))
+    again = ann.with_key("single").ask(500_000)
+    expect again.status() == 201 and again.body == single.body
+    expect listed_by(admin()) == "[{rack.json_at("claims.0")},{handed.body},{single.body}]"
   })
 }
 
