@@ -48,6 +48,15 @@ test "an upgrade stops if the saved claims already interfere" {
 data ModelBand { id: Int, stage_id: Int, low: Int, high: Int }
 data ModelClaim { id: Int, stage_id: Int, engineer_id: Int, khz: Int }
 
+// A write that succeeded under an idempotency key, and the claims that its reply showed.
+data Done {
+  client: TestClient,
+  path: Text,
+  body: Text,
+  first: (Int, Text),
+  shown: List<ModelClaim>,
+}
+
 // Each method sends a request, expects the answer that NOTES.md gives, and follows its effect.
 type Model {
   spacing: Int = 300,
@@ -55,6 +64,7 @@ type Model {
   crew: List<(Int, Int)> = [],
   bands: List<ModelBand> = [],
   claims: List<ModelClaim> = [],
+  done: List<Done> = [],
 }
 
 fn covers(bands: [ModelBand], stage_id: Int, khz: Int) -> Bool {
@@ -62,6 +72,35 @@ fn covers(bands: [ModelBand], stage_id: Int, khz: Int) -> Bool {
 }
 
 fn Model.carriers(self) -> List<Int> { @claims.map(each => each.khz) }
+
+// Sends a write whose reply shows claims, under a new key, and remembers it for a retry.
+fn Model.post(edit self, by: TestClient, path: Str, body: Str) -> Reply {
+  client = by.with_header("idempotency-key", "{@done.size}")
+  reply = client.post(path, body)
+  if reply.status() < 300 {
+    shown = if path.ends_with("/racks") {
+      claims_in(reply, "claims")
+    } else {
+      [claim_at(reply, "")]
+    }
+
+    @done.push(Done { client, path, body, first: (reply.status(), reply.body), shown })
+  }
+
+  reply
+}
+
+// It gets the first reply just while that's still true, and its sender may still make the write.
+fn Model.retry(self, done: Done) {
+  reply = done.client.post(done.path, done.body)
+  is_admitted = done.path.ends_with("/handover")
+    or done.shown.all(each => @crew.has((each.engineer_id, each.stage_id)))
+  if is_admitted and done.shown.all(each => @claims.has(each)) {
+    expect (reply.status(), reply.body) == done.first
+  } else {
+    expect reply.status() == 409 and reply.text_at("code") == "already_done"
+  }
+}
 
 fn Model.join_or_leave(edit self, engineer: Person, stage_id: Int) {
   path = "/stages/{stage_id}/engineers/{engineer.id}"
@@ -97,7 +136,8 @@ fn Model.set_limits(edit self, spacing: Int, margin: Int) {
 }
 
 fn Model.ask(edit self, engineer: Person, stage_id: Int, khz: Int) {
-  reply = Desk { id: engineer.id, client: engineer.client, stage_id }.ask(khz)
+  body = json.object().put("frequency_khz", khz).finish()
+  reply = @post(engineer.client, "/stages/{stage_id}/claims", body)
   if not @crew.has((engineer.id, stage_id)) {
     expect reply.status() == 403
   } else if not covers(@bands, stage_id, khz) {
@@ -126,7 +166,7 @@ fn Model.ask_for_rack(
   ids = replaced.map(each => each.id)
   body = "\{\"mics\":[{listed.join(",")}],\"avoid\":[{avoid}],\"replaces\":{ids}}"
   preview = engineer.client.post("/stages/{stage_id}/racks/preview", body)
-  reply = engineer.client.post("/stages/{stage_id}/racks", body)
+  reply = @post(engineer.client, "/stages/{stage_id}/racks", body)
   if reply.status() != 201 {
     expect (preview.status(), preview.body) == (reply.status(), reply.body)
   }
@@ -166,7 +206,7 @@ fn Model.release(edit self, engineer: Person, held: ModelClaim) {
 
 fn Model.hand_over(edit self, held: ModelClaim, engineer: Person, stage_id: Int) {
   body = json.object().put("stage_id", stage_id).put("engineer_id", engineer.id).finish()
-  reply = admin().post("/claims/{held.id}/handover", body)
+  reply = @post(admin(), "/claims/{held.id}/handover", body)
   handed = ModelClaim { ..held, stage_id, engineer_id: engineer.id }
   if handed == held {
     expect reply.status() == 200
@@ -180,14 +220,21 @@ fn Model.hand_over(edit self, held: ModelClaim, engineer: Person, stage_id: Int)
   }
 }
 
+fn claim_at(reply: Reply, prefix: Str) -> ModelClaim {
+  ModelClaim {
+    id: reply.int_at("{prefix}id"),
+    stage_id: reply.int_at("{prefix}stage_id"),
+    engineer_id: reply.int_at("{prefix}engineer_id"),
+    khz: reply.int_at("{prefix}frequency_khz"),
+  }
+}
+
+fn claims_in(reply: Reply, list: Str) -> List<ModelClaim> {
+  List.filled_by(reply.int_at("{list}.size"), i => claim_at(reply, "{list}.{i}."))
+}
+
 fn claims_seen_by(client: TestClient) -> List<ModelClaim> {
-  reply = client.get("/claims")
-  List.filled_by(reply.int_at("items.size"), i => ModelClaim {
-    id: reply.int_at("items.{i}.id"),
-    stage_id: reply.int_at("items.{i}.stage_id"),
-    engineer_id: reply.int_at("items.{i}.engineer_id"),
-    khz: reply.int_at("items.{i}.frequency_khz"),
-  })
+  claims_in(client.get("/claims"), "items")
 }
 
 test "the desk agrees with plain lists while crews, bands and limits change" (seed: u8) {
@@ -202,10 +249,10 @@ test "the desk agrees with plain lists while crews, bands and limits change" (se
       model.approve(stage_id, 500_000 + 1000 * at, 504_000 + 1000 * at)
     }
 
-    for _ in 0..76 {
+    for _ in 0..84 {
       (engineer, stage_id) = (engineers[rng.below(3)], stages[rng.below(2)])
       khz = 500_000 + 100 * rng.below(51)  // On this grid, edges and ties are common.
-      match rng.below(18) {
+      match rng.below(20) {
         0 => model.join_or_leave(engineer, stage_id)
         1 => model.approve(stage_id, khz, khz + 1000 * rng.below(4))
         2 => if rng.choice(copy model.bands) is some(band) { model.withdraw(band) }
@@ -223,9 +270,12 @@ test "the desk agrees with plain lists while crews, bands and limits change" (se
         8..=10 => if rng.choice(copy model.claims) is some(held) {
           model.hand_over(held, engineer, stage_id)
         }
+        11 | 12 => if rng.choice(model.done) is some(done) { model.retry(done) }
         else => model.ask(engineer, stage_id, khz)
       }
     }
+
+    for done in model.done { model.retry(done) }
 
     active = model.claims.sorted_by(each => each.khz)
     expect claims_seen_by(admin()) == active
