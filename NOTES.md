@@ -1,11 +1,7 @@
 # Notes
 
 ## Open questions about the spec
-- What does a handover get if it names the stage and the engineer that the claim already has, but
-  that engineer has left the stage? It's taken to be 200, as for any that changes nothing, and not
-  `not_on_crew`.
-- Should an engineer's retry of a claim or a rack get 409 once that claim is handed over, as it does
-  once it's released? It's taken not to. It gets the first reply, which still names the old stage.
+None.
 
 ## Rules that must always hold
 1. No two frequencies in use are closer than the spacing, whichever stages they're on.
@@ -36,6 +32,7 @@
     for a moment, and one that's refused changes nothing.
 15. Once a handover has been answered, an engineer who doesn't work the new stage can't release or
     replace that claim, even by a request that was already under way.
+16. No retry shows a claim with a stage or an engineer that it no longer had when the retry was sent.
 
 ## Other rules that a user would notice
 - The spacing and the margin are the same for the whole site.
@@ -59,7 +56,7 @@
   and what they've issued outlasts their own token.
 - A coordinator may release any claim, but can't make one or a rack.
 - A refusal tells an engineer which rule failed, and not whose claims are in the way.
-- A frequency that's in use is blocked by its holder alone. Blockers take no account of bands.
+- A frequency that's in use is blocked by its holder alone.
 - A site holds at most 500 active claims, which is the exception to rule 5. There's no quota per
   engineer.
 - A rack is checked in this order: the caller (403, or 404 for a coordinator's preview of a stage that
@@ -69,10 +66,8 @@
   racks that arrive with it. If it keeps losing to other writes, they're made to wait for it.
 - A handover is checked in this order: the caller (403), the body (400), the claim, the stage and the
   account (404), whether it would change anything (200), the crew (409 `not_on_crew`, which is also
-  what a coordinator's account gets), and then the new stage's bands (409 `out_of_band`).
+  what a coordinator's account gets), and then the new stage's bands (409 `out_of_band`). So one that
+  changes nothing gets 200 even if its engineer has left the stage. Its engineer needn't have a token.
 - Stage names are unique as they're spelled, so "Main" and "main " are two stages. A name has up to
   100 characters. Stages and accounts can't be renamed or deleted, and an account's role is fixed.
-- A retry under an idempotency key gets the first reply, even if its band has since been withdrawn.
-  But a claim's retry gets 409 once that claim is released, and a rack's once any of its claims is.
-  A handover's retry is like a claim's, and doesn't undo a later handover.
 - The admin's token can only be changed by its setting.

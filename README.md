@@ -59,9 +59,21 @@ A `label`, such as "Lead vocal", is optional. Like a name, it has 1 to 100 chara
 blank, but it needn't be unique. Every claim and blocker shows one, which is null if it has none.
 
 A list is `{items, next}`: pass `next` as `?after=` for the following page. An error is `{error}`,
-and most 409s have a `code` too. To retry a write safely, send it with an `Idempotency-Key` header.
-A request for a token ignores that, and issues a new one each time. `GET /healthz` needs no token,
-and stays 200 while the database is down.
+and most 409s have a `code` too. `GET /healthz` needs no token, and stays 200 while the database is
+down.
+
+**Blockers take no account of bands.** A frequency that has none may still be out of band for a stage.
+
+## Retries
+To retry a write safely, send it with an `Idempotency-Key` header. A retry changes nothing.
+- The retry of a claim, a rack or a handover gets the first reply while each claim in it has the
+  stage and the engineer that it shows. That includes a claim that was handed away and then back.
+  Once one is released or in other hands, the retry gets 409 `already_done`.
+- Any other write's retry gets its first reply, whatever has happened since. So a band's gets 201
+  though it's been withdrawn, and a revocation's gets 204 though there's a new token.
+- **Each new write needs a new key,** even if it looks the same, as a second revocation does.
+- A request for a token ignores the key, and issues a new one each time. A coordinator who renews
+  their own token and loses the reply needs another coordinator to issue one.
 
 ## Racks
 To have the desk choose the frequencies, say what each microphone can tune to:
@@ -173,9 +185,10 @@ interfere, so release those through the earlier build first.
   claim, a rack or a release against its engineer's removal, and each write against the end of its
   token. test/festival.py also races 32 engineers across two real copies of the server, removes busy
   engineers, revokes a coordinator who keeps renewing their token, and fills the site.
-- That nobody sees part of a rack, even if it's cut short, and what its retry gets.
+- What a retry gets. The model's claims, racks and handovers are retried at random later points.
+- That nobody sees part of a rack, even if it's cut short.
 - That a handover changes only the stage and the engineer, never leaves the frequency free, and
-  changes nothing if it's refused, and what its retry gets.
+  changes nothing if it's refused.
 - That a release or a rack of the old stage doesn't land after a handover, even if it began before.
   Handovers are also raced against each other, the withdrawal of the new stage's band and the new
   engineer's removal.

@@ -268,3 +268,15 @@ pub fn releasable_claims(
 pub fn all_carriers(edit tx: Tx) -> List<Khz> {
   tx.all<Khz>("select frequency_khz from {Claims.rows()} order by frequency_khz")
 }
+
+// A claim's id, and whose it is.
+pub data Holding is Json, Row { id: Int, stage_id: Int, engineer_id: Int }
+
+// Returns whether each of these claims is still active, with that stage and engineer. It doesn't
+// say who has one that isn't.
+pub fn are_current(holdings: [Holding]) -> Bool {
+  ids = holdings.map(each => each.id)
+  found =
+    db.all<Holding>("select id, stage_id, engineer_id from {Claims.rows()} where id = any({ids})")
+  holdings.all(each => found.has(each))
+}

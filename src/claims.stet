@@ -23,6 +23,7 @@ pub fn add_routes(edit router: http.Router<Login>) {
 }
 
 // With an Id, a repeat of a request gets 409 once its claim is released, and not the old grant.
+// retries.stet does the same once it's handed over.
 pub data Claim {
   id: Id<Claims>,
   stage_id: Int,

@@ -17,6 +17,7 @@ import ./claims
 import ./database
 import ./handovers
 import ./racks
+import ./retries
 import ./site
 import ./spectrum
 import ./stages
@@ -169,6 +170,7 @@ pub fn main() {
         request => access.sign_in(request, admin_token),
         http.json_errors,
         add_routes,
+        order: retries.FreshRetries {},
       )
     }
   })
