@@ -1,9 +1,10 @@
 import json
 import tasks
-import server/scenarios { Reply, kill, set_peer, start, wait }
+import server/scenarios { Reply, anonymous, kill, set_peer, start, wait }
 import server/two_worlds
 import ./helpers {
-  Desk, add_band, add_desk, add_engineer, add_person, admin, put_limits, stall_writes, with_server,
+  Desk, add_band, add_desk, add_engineer, add_person, admin, open_stage, put_limits, stall_writes,
+  with_server,
 }
 
 with scenarios
@@ -100,7 +101,8 @@ test "a stage's engineers and the coordinators see and release its claims, and n
     (first, second) = (ann.ask(500_000).int_at("id"), ann.ask(501_000).int_at("id"))
     expect bo.outcome(510_000) == "granted"
 
-    expect bo.client.get("/claims?stage_id={ann.stage_id}").int_at("items.size") == 0
+    expect bo.client.get("/claims?stage_id={ann.stage_id}").status() == 404
+    expect bo.client.get("/claims").int_at("items.size") == 1
     expect colleague.get("/claims").int_at("items.size") == 2
     expect admin().get("/claims").int_at("items.size") == 3
     expect admin().get("/claims?stage_id={bo.stage_id}").int_at("items.size") == 1
@@ -108,6 +110,41 @@ test "a stage's engineers and the coordinators see and release its claims, and n
     expect bo.client.delete("/claims/{first}").status() == 404
     expect colleague.delete("/claims/{first}").status() == 204
     expect admin().delete("/claims/{second}").status() == 204
+  })
+}
+
+fn listed(reply: Reply) -> List<Int> {
+  List.filled_by(reply.int_at("items.size"), i => reply.int_at("items.{i}.frequency_khz"))
+}
+
+test "the list of claims is filtered by stage and paged, and a mistaken filter is refused" {
+  with_server(() => {
+    (ann, bob) = (open_stage("Main", "Ann"), open_stage("Tent", "Bob"))
+    id = ann.ask(500_000).int_at("id")
+    expect bob.outcome(502_000) == "granted"
+    expect listed(admin().get("/claims")) == [500_000, 502_000]
+    expect listed(admin().get("/claims?stage_id={ann.stage_id}")) == [500_000]
+
+    page = admin().get("/claims?limit=1")
+    expect listed(page) == [500_000]
+    expect listed(admin().get("/claims?limit=1&after={page.text_at("next")}")) == [502_000]
+
+    missing = ann.client.get("/stages/{bob.stage_id}/bands")
+    for client in [admin(), ann.client] {
+      for query in ["stage=1", "stage_id=", "stage_id"] {
+        expect client.get("/claims?{query}").status() == 400
+      }
+
+      reply = client.get("/claims?stage_id=999999")
+      expect reply.status() == 404 and reply.body == missing.body
+    }
+
+    reply = ann.client.get("/claims?stage_id={bob.stage_id}")
+    expect reply.status() == 404 and reply.body == missing.body
+    expect anonymous().get("/claims?stage=1").status() == 401
+
+    expect ann.client.delete("/claims/{id}").status() == 204
+    expect listed(ann.client.get("/claims?stage_id={ann.stage_id}")) == []
   })
 }
 
