@@ -1,6 +1,7 @@
 import json
+import random
 import tasks
-import server/scenarios { Reply, anonymous, kill, set_peer, start, wait }
+import server/scenarios { Reply, TestClient, anonymous, kill, set_peer, start, wait }
 import server/two_worlds
 import ./helpers {
   Desk, add_band, add_desk, add_engineer, add_person, admin, open_stage, put_limits, stall_writes,
@@ -145,6 +146,62 @@ test "the list of claims is filtered by stage and paged, and a mistaken filter i
 
     expect ann.client.delete("/claims/{id}").status() == 204
     expect listed(ann.client.get("/claims?stage_id={ann.stage_id}")) == []
+  })
+}
+
+// What someone means by one part of a query string.
+type Intent = stage(Int) | at_most(Int) | first_page | mistake
+
+fn query_parts() -> List<(Text, Intent)> {
+  var parts: List<(Text, Intent)> = [("limit=1", :at_most(1)), ("after=", :first_page)]
+  for name in ["stage_id", "stage%5Fid"] {
+    for id in [1, 2, 3, 0, -1, Int.max_value()] { parts.push(("{name}={id}", :stage(id))) }
+    for rest in ["", "=", "=+", "=Main", "=null", "=1,2", "=1;limit=1"] {
+      parts.push(("{name}{rest}", :mistake))
+    }
+  }
+
+  for name in ["stage", "Stage_id", "stage_id+", "stage_id%5B%5D", "?stage_id", "id", "%FF", ""] {
+    for value in ["", "1"] { parts.push(("{name}={value}", :mistake)) }
+  }
+
+  parts + [("1", :mistake)]
+}
+
+test "each part of a query for claims is obeyed, or else the query is refused" (seed: u8) {
+  set_time_limit(120s)
+  with_server(() => {
+    (ann, bo) = (add_desk("ann"), add_desk("bo"))
+    held = [(ann, 500_000), (bo, 502_000), (ann, 510_000)]
+    for (desk, khz) in held { expect desk.outcome(khz) == "granted" }
+    askers: List<(TestClient, List<Int>)> = [(admin(), [1, 2]), (ann.client, [1]), (bo.client, [2])]
+
+    var rng = random.new(seed)
+    parts = query_parts()
+    for _ in 0..40 {
+      (client, seen) = askers[rng.below(3)]
+      sent = List.filled_by(1 + rng.below(2), _ => parts[rng.below(parts.size)])
+      var status = 200, right = held.filter(((desk, _)) => seen.has(desk.stage_id)), most = 500
+      for (_, intent) in sent {
+        match intent {
+          :stage(id) => {
+            right.retain(((desk, _)) => desk.stage_id == id)
+            if status == 200 and not seen.has(id) { status = 404 }
+          }
+          :at_most(limit) => most = limit
+          :first_page => {}
+          :mistake => status = 400
+        }
+      }
+
+      names_two_stages = sent.count(((_, intent)) => intent is :stage(_)) > 1
+      if names_two_stages or Set.of(sent).size < sent.size { status = 400 }
+      reply = client.get("/claims?{sent.map(((text, _)) => text).join("&")}")
+      expect reply.status() == status
+      if status == 200 {
+        expect listed(reply) == right.first_items(most).map(((_, khz)) => khz)
+      }
+    }
   })
 }
 
