@@ -33,6 +33,7 @@ None.
 15. Once a handover has been answered, an engineer who doesn't work the new stage can't release or
     replace that claim, even by a request that was already under way.
 16. No retry shows a claim with a stage or an engineer that it no longer had when the retry was sent.
+17. A filter on the list of claims is obeyed or refused, and never ignored.
 
 ## Other rules that a user would notice
 - The spacing and the margin are the same for the whole site.

@@ -50,7 +50,7 @@ Frequencies are whole kilohertz, from 1 to 100,000,000. Each route takes a beare
 | `POST /stages/:id/claims` | its engineers | Claims `{frequency_khz, label}`, or is 409 `out_of_band`, `too_close`, `intermodulation` or `site_full` |
 | `POST /stages/:id/racks` | its engineers | Finds and claims a whole rack, as below, and gives `{claims}` |
 | `POST /stages/:id/racks/preview` | its engineers, coordinator | Gives the `{frequencies_khz}` that the rack would get, or its refusal. It saves and reserves nothing |
-| `GET /claims?stage_id=` | anyone signed in | Lists the active claims of the stages that they see, or of one |
+| `GET /claims?stage_id=` | anyone signed in | Lists the active claims of the stages that they see, or of one, as below |
 | `DELETE /claims/:id` | its stage's engineers, coordinator | Releases it |
 | `POST /claims/:id/handover` | coordinator | Hands it to `{stage_id, engineer_id}`, as below, or is 409 `not_on_crew` or `out_of_band` |
 | `GET /blockers?frequency_khz=` | coordinator | Lists the claims in the way, with their stages and engineers, and the reasons |
@@ -61,6 +61,9 @@ blank, but it needn't be unique. Every claim and blocker shows one, which is nul
 A list is `{items, next}`: pass `next` as `?after=` for the following page. An error is `{error}`,
 and most 409s have a `code` too. `GET /healthz` needs no token, and stays 200 while the database is
 down.
+
+`GET /claims` is 400 if its `stage_id` is empty, or if its query has any name but `stage_id`, `after`
+and `limit`. Otherwise it's 404 for a stage that doesn't exist, or that the engineer doesn't work.
 
 **Blockers take no account of bands.** A frequency that has none may still be out of band for a stage.
 
@@ -195,6 +198,7 @@ interfere, so release those through the earlier build first.
 - That the largest rack on a full site is answered within ten seconds, and that it's still granted
   while others keep claiming and releasing, or handing claims over.
 - Sign-in, and who may see and change what.
+- That each part of a query for claims is obeyed, or else the query is refused.
 - That a claim or a question about blockers gets 503 while the database is down.
 - That an engineer is sent the same replies, refusals included, whichever other stage holds a
   frequency. How long they take isn't compared.

@@ -2,6 +2,7 @@
 import error
 import json { Json }
 import sql { Row }
+import url
 import server/db { Db, Page, Tx }
 import server/http { Created, MaybeStaff }
 import server/row
@@ -36,12 +37,38 @@ pub data Claim {
 pub Claim is Row
 pub Claim is Json { writes_null = true }
 
-data Filter is http.Query { stage_id: Int? = none }
+// An empty `stage_id` gets 400, where it would usually count as left out.
+data Filter { stage_id: Int? = none }
+Filter is http.Query { null_is_none = false }
 
-fn list_claims(user: MaybeStaff<Login>, filter: Filter, paging: Paging) -> Page<Claim> {
+// This isn't a `query`, so that it needn't wait for a connection that writes are queuing for.
+fn list_claims(
+  user: MaybeStaff<Login>,
+  request: http.Request,
+  filter: Filter,
+  paging: Paging,
+) -> Page<Claim> {
+  check_query_names(request)
   var rows = access.visible_claims(user)
-  if filter.stage_id is some(stage_id) { rows = rows.where("stage_id = {stage_id}") }
+  if filter.stage_id is some(stage_id) {
+    _ = error.found(
+      db.one<Int>("select id from {access.visible_stages(user)} where id = {stage_id}")
+    )
+    rows = rows.where("stage_id = {stage_id}")
+  }
+
   db.page<Claim>(rows, "frequency_khz", paging.page())
+}
+
+// The library skips a name that it doesn't know, so a misspelled filter would list every stage.
+fn check_query_names(request: http.Request) {
+  (_, query) = request.target().cut('?')
+  for param in url.parse_query(query else "") {
+    error.check(
+      param.name is "stage_id" | "after" | "limit",
+      "the query can only have stage_id, after and limit",
+    )
+  }
 }
 
 data NewClaim is Json { frequency_khz: Khz, label: Label? }
