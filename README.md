@@ -203,6 +203,11 @@ interfere, so release those through the earlier build first.
 - That an engineer is sent the same replies, refusals included, whichever other stage holds a
   frequency. How long they take isn't compared.
 
+The scripts in slow/ take too long for `stet test`. To run one on a new database:
+
+    stet build
+    DATA=$(mktemp -d) PORT=8080 PROGRAM=tmp/main kit/bin/with-database slow/refilled_site.py
+
 Timed by hand with 500 claims, a refusal or a handover takes about 10 ms, a grant 25 ms, and new
 limits 0.1 to 0.6 s. Most of the last two is the database's own check, which grows with the square
 of the claims.

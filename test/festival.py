@@ -347,7 +347,8 @@ def fill_with_racks(desks):
     assert on_air() == sorted(previewed + clean[32:])
 
 
-def main():
+@contextlib.contextmanager
+def servers():
     with contextlib.ExitStack() as stack:
         for port in PORTS:
             settings = {**os.environ, "PORT": str(port), "ADMIN_TOKEN": ADMIN}
@@ -355,6 +356,11 @@ def main():
             stack.callback(server.terminate)
         for copy in range(len(PORTS)):
             wait_until_up(copy)
+        yield
+
+
+def main():
+    with servers():
         desks = [add_desk(f"stage {n}") for n in range(32)]
         with timed("ten races of 32 engineers"):
             race(desks)
@@ -373,4 +379,5 @@ def main():
         fill_with_racks(desks)
 
 
-main()
+if __name__ == "__main__":
+    main()
