@@ -3,6 +3,7 @@
 import fake_net
 import tasks
 import server/db { Schema, Tx }
+import server/row
 import server/test_db
 import ./model { model_is_clean }
 
@@ -13,6 +14,7 @@ with fake_net.Network = test_db.network(),
 type Write =
   | add_stage
   | add_claim(Int)
+  | release_below(Int)
   | retune(from: Int, to: Int)
   | set_limits(spacing: Int, margin: Int)
   | delete_limits
@@ -30,6 +32,7 @@ fn send(edit tx: Tx, write: Write) {
     }
     :add_claim(khz) =>
       tx.execute("insert into claim (stage_id, engineer_id, frequency_khz) values (1, 2, {khz})")
+    :release_below(khz) => tx.execute("delete from claim where frequency_khz < {khz}")
     :retune(from, to) =>
       tx.execute("update claim set frequency_khz = {to} where frequency_khz = {from}")
     :set_limits(spacing, margin) =>
@@ -197,4 +200,53 @@ test "the database saves a margin just when the model finds the site clean under
   for margin in [widest + 1, widest + 7, 8000] {
     expect (commit([:set_limits(1, margin)]) == "saved") == model_is_clean(active, 1, margin)
   }
+}
+
+// ## What the rules cost
+
+// Has Postgres count the claims, as it does by itself from time to time. It plans by that count.
+fn take_statistics() {
+  test_db.connect(connection => with db.Pool = db.new_pool(), db.Db = connection {
+    _ = db.execute("vacuum analyze claim")
+  })
+}
+
+// Returns how many claims the database reads, from the table or its indexes, to check a write.
+fn claims_read_for(write: Write) -> Int {
+  test_db.connect(connection => with db.Pool = db.new_pool(), db.Db = connection {
+    db.transaction(tx => {
+      send(edit tx, write)
+      tx.execute("set constraints all immediate")
+      tx.rollback()
+      row.required(tx.one<Int>("""
+        select sum(pg_stat_get_xact_tuples_returned(oid)) from pg_class
+        where oid = 'claim'::regclass
+          or oid in (select indexrelid from pg_index where indrelid = 'claim'::regclass)
+        """))
+    })
+  })
+}
+
+// A check may look at each pair of claims. If it looked at each three, it would take minutes on a
+// full site.
+test "no write reads more than each pair of claims, however many Postgres last counted" {
+  set_time_limit(120s)
+  (counted, has_close_pair) = (each(0, 1, 2, 10, 49), each(false, true))
+
+  // No two pairs of these have the same sum, so they're clean up to a margin of 99.
+  clean = List.filled_by(50, k => 1000 + 100 * (106 * k + k * k % 53))
+  expect commit([:set_limits(1, 40)]) == "saved"
+  set_up(clean[..49])
+  expect commit([:release_below(clean[49 - counted])]) == "saved"
+  take_statistics()
+
+  refill = clean[..49 - counted] + if has_close_pair { [clean[48] + 3] } else { [] }
+  expect commit(refill.map(khz => Write.add_claim(khz))) == "saved"
+  writes: List<Write> = [
+    :set_limits(2, 45),
+    :add_claim(clean[49]),
+    :release_below(clean[1]),
+    :hand_over(1, 2),
+  ]
+  for write in writes { expect 0 < claims_read_for(write) <= 2 * 50 * 50 }
 }
