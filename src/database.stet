@@ -169,5 +169,31 @@ pub Migrations is db.Schema {
             where assignment.stage_id = new.stage_id and assignment.engineer_id = new.engineer_id)
         """,
     ).ignorable(),
+
+    // This takes the place of new_margin_makes_no_hit, and refuses the same margins. It only sorts
+    // and counts, so it has no join that Postgres could plan badly by an old count of the claims.
+    //
+    // Of two pairs that clash, one at least has two carriers, `a` and `b`. Some sums are within the
+    // margin of theirs, and harmless: `a` plus a carrier that's that near to `b`, and the reverse,
+    // which counts their own twice. Any other such sum shares neither carrier, so it's a hit.
+    db_rules.on_update(
+      "new_margin_clears_phantoms",
+      "limits",
+      """
+        not exists (select 1
+          from (select pair.a < pair.b as has_two, pair.near_a + pair.near_b - 1 as harmless,
+              count(*) over (order by pair.a + pair.b
+                range between new.margin_khz preceding and new.margin_khz following) as near
+            from (select carrier.khz as b, carrier.near as near_b,
+                unnest(array_agg(carrier.khz) over (order by carrier.khz)) as a,
+                unnest(array_agg(carrier.near) over (order by carrier.khz)) as near_a
+              from (select frequency_khz as khz,
+                  count(*) over (order by frequency_khz
+                    range between new.margin_khz preceding and new.margin_khz following) as near
+                from claim) carrier) pair) sums
+          where sums.has_two and sums.near > sums.harmless)
+        """,
+    ).ignorable(),
+    db_rules.drop("new_margin_makes_no_hit").ignorable(),
   ]
 }

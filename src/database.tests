@@ -144,7 +144,7 @@ test "the database refuses to retune a claim, which would skip the check of a ne
 
 test "the database refuses a margin that a phantom is already within" {
   set_up(each([500_000, 501_000, 502_200], [500_000, 501_000, 510_000, 511_200]))
-  expect commit([:set_limits(300, 200)]) == "new_margin_makes_no_hit"
+  expect commit([:set_limits(300, 200)]) == "new_margin_clears_phantoms"
   expect commit([:set_limits(300, 199)]) == "saved"
 }
 
