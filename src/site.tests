@@ -1,6 +1,10 @@
+import json
 import tasks
-import server/scenarios
-import ./helpers { add_desk, add_person, admin, put_limits, with_server }
+import server/scenarios { Reply, wait }
+import server/test_db
+import ./helpers {
+  Desk, add_band, add_desk, add_engineer, add_person, admin, put_limits, stall, with_server,
+}
 
 with scenarios
 
@@ -47,5 +51,67 @@ test "of a claim and tighter limits that it would break, just one succeeds" {
     })
 
     expect statuses is (201, 409) | (409, 200)
+  })
+}
+
+// ## Taking turns
+
+// Numbers each statement that writes to the site. One that's rolled back leaves a gap.
+fn number_writes() {
+  with db.Pool = db.new_pool(), db.Db = test_db.of_scene() {
+    _ = db.execute("create table kept (number bigserial)")
+    _ = db.execute("""
+      create function keep() returns trigger language plpgsql as $$ begin
+        insert into kept default values;
+        return null;
+      end $$
+      """)
+    _ = db.execute(
+      "create trigger keep before insert or update or delete on claim execute function keep()"
+    )
+    _ = db.execute("create trigger keep before update on limits execute function keep()")
+    _ = db.execute("create trigger keep before delete on band execute function keep()")
+  }
+}
+
+type Write = claim | rack | release | handover | limits | withdrawal
+
+// Any of these is valid on a desk that has one claim, whatever the other desks do.
+fn Write.send(self, desk: Desk, held: Reply, spare_band: Int, relief: Int) -> Reply {
+  (stage, id) = ("/stages/{desk.stage_id}", held.int_at("id"))
+  khz = held.int_at("frequency_khz") + 1000 * 3.pow(desk.stage_id)
+  mic = "\{\"low_khz\":{khz},\"high_khz\":{khz},\"step_khz\":1}"
+  to = json.object().put("stage_id", desk.stage_id).put("engineer_id", relief).finish()
+  match self {
+    :claim => desk.ask(khz)
+    :rack => desk.client.post("{stage}/racks", "\{\"mics\":[{mic}],\"replaces\":[{id}]}")
+    :release => desk.client.delete("/claims/{id}")
+    :handover => admin().post("/claims/{id}/handover", to)
+    :limits => put_limits(300 + desk.stage_id, 100)
+    :withdrawal => admin().delete("{stage}/bands/{spare_band}")
+  }
+}
+
+// A write that can lose to others has no bound on its time or its work, however quick each try is.
+test "of any valid writes that overlap, each succeeds at its first try" (kinds: [Write; 3]) {
+  set_time_limit(120s)
+  with_server(() => {
+    desks = [add_desk("ann"), add_desk("bo"), add_desk("cy")]
+    held = [desks[0].ask(470_000), desks[1].ask(510_000), desks[2].ask(600_000)]
+    bands = desks.map(desk => add_band(desk.stage_id, 1, 2).int_at("id"))
+    reliefs = desks.map(desk => add_engineer("relief", desk.stage_id).id)
+    number_writes()
+
+    (_, statuses) = tasks.all(
+      () => stall("lock table kept in exclusive mode"),
+      () => tasks.map_index(3, i => {
+        wait(100ms * (i + 1))
+        kinds[i].send(desks[i], held[i], bands[i], reliefs[i]).status()
+      }),
+    )
+
+    expect statuses.all(status => status < 300)
+    expect test_db.rows("select last_value - (select count(*) from kept) from kept_number_seq")
+      == [["0"]]
   })
 }
