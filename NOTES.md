@@ -34,6 +34,9 @@ None.
     replace that claim, even by a request that was already under way.
 16. No retry shows a claim with a stage or an engineer that it no longer had when the retry was sent.
 17. A filter on the list of claims is obeyed or refused, and never ignored.
+18. While the database is up, even on a full site with 16 busy engineers, no valid claim, release,
+    rack or change of limits gets a 5xx. The largest rack is answered within ten seconds, besides
+    its wait for other racks.
 
 ## Other rules that a user would notice
 - The spacing and the margin are the same for the whole site.
@@ -63,8 +66,9 @@ None.
 - A rack is checked in this order: the caller (403, or 404 for a coordinator's preview of a stage that
   doesn't exist), the body (400), the ids in `replaces` (404), the 500 claims, and then each
   microphone. An id that's listed twice is malformed, and null is the same as leaving a field out.
-- The largest rack on a nearly full site is answered within ten seconds, besides its wait for other
-  racks that arrive with it. If it keeps losing to other writes, they're made to wait for it.
+- Claims, racks, releases, handovers, new limits and withdrawals of bands take turns, in the order
+  that they reach the database's queue. So each waits for any rack that's ahead of it, even if it's
+  then refused.
 - A handover is checked in this order: the caller (403), the body (400), the claim, the stage and the
   account (404), whether it would change anything (200), the crew (409 `not_on_crew`, which is also
   what a coordinator's account gets), and then the new stage's bands (409 `out_of_band`). So one that

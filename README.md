@@ -160,6 +160,9 @@ Writes:
 - No route writes until the same transaction has run the token check. It's only tested that this
   check gets the caller's own token, refuses a revoked one, and makes a revocation wait. It skips the
   admin's token, which no request can revoke.
+- A claim, a rack, new limits or a handover is only saved on what was read after it took its turn,
+  and a release or a band's withdrawal takes a turn too. That a turn keeps the others out is only
+  tested.
 - Only the thirteen functions listed in src/main.stet write, and only five of them may open the
   claims or the limits for writing. A new function in src/access.stet could open them to the rest.
 - A claim, a rack and a preview read only the limits, the frequencies in use, their stage's bands and
@@ -173,10 +176,11 @@ Whichever route or program sends it, Postgres refuses a commit that:
 - adds a claim for an engineer who doesn't work that stage, or hands one over to them
 - changes a claim's frequency, or deletes the limits.
 
-Writers take turns at those checks, so of two that conflict, at most one commits. The handlers'
-transactions are also serializable, which is how the loser gets a refusal with its reason. The
-migration that adds the checks stops the server from starting if the saved claims already
-interfere, so release those through the earlier build first.
+Writers take turns at those checks, so of two that conflict, at most one commits. The desk's own
+writes also queue for one lock before they read the site, which is how the later of two gets a
+refusal with its reason. An earlier build doesn't join that queue, so while one runs beside this
+one, the later may get 500 instead. The migration that adds the checks stops the server from
+starting if the saved claims already interfere, so release those through the earlier build first.
 
 ## What's only tested
 - That the database's checks say what the spec does. They're compared with a slow, plain model, by
@@ -195,8 +199,12 @@ interfere, so release those through the earlier build first.
 - That a release or a rack of the old stage doesn't land after a handover, even if it began before.
   Handovers are also raced against each other, the withdrawal of the new stage's band and the new
   engineer's removal.
+- That valid writes which overlap each succeed at their first try, and that the database reads no
+  more than each pair of claims to check one, whatever its statistics say.
 - That the largest rack on a full site is answered within ten seconds, and that it's still granted
-  while others keep claiming and releasing, or handing claims over.
+  while others keep claiming and releasing, or handing claims over. slow/busy_site.py times it
+  against 16 busy engineers, and slow/refilled_site.py times new limits on a site that's just been
+  refilled.
 - Sign-in, and who may see and change what.
 - That each part of a query for claims is obeyed, or else the query is refused.
 - That a claim or a question about blockers gets 503 while the database is down.

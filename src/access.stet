@@ -156,14 +156,13 @@ fn assignments_of(user: SignedIn<Login>) -> sql.Writable<Assignments, sql.Everyo
 }
 
 // Returns the stages that a caller works, and makes their removal from one wait for the commit.
-// Serializable alone would let a write that had started be saved after the removal was answered.
 // With a shared lock, an engineer's overlapping requests could keep their removal waiting.
 fn hold_stages(edit tx: Tx, user: SignedIn<Login>) -> List<Int> {
   tx.all<Int>("select stage_id from {assignments_of(user)} order by stage_id for update")
 }
 
 // Returns whether an engineer works a stage, and likewise makes their removal wait for the commit.
-// Call it before changing a claim, since that's the order in which their own writes take the locks.
+// Call it before `take_turn`, since that's the order in which their own writes take the locks.
 pub fn hold_assignment(
   edit tx: Tx,
   coordinator: Coordinator,
@@ -192,6 +191,15 @@ pub fn all_assignments(_: Coordinator) -> sql.Writable<Assignments, sql.Everyone
 pub fn engineers_of(_: Coordinator, stage_id: Int) -> sql.Rows<Accounts> {
   crew = Assignments.rows().where("stage_id = {stage_id}")
   Accounts.rows().where("id in (select assignment.engineer_id from {crew})").read_only()
+}
+
+// ## Turns
+
+// Waits for the writes to the site that are ahead of this one, on any copy of the server, and makes
+// later ones wait for the commit. Until then the claims and the limits stay as this transaction
+// reads them, and no band is withdrawn. Postgres grants the lock in the order that it's asked for.
+pub fn take_turn(edit tx: Tx) {
+  _ = tx.one<Int>("select 1 from pg_advisory_xact_lock(hashtext(current_schema() || ' site'))")
 }
 
 // ## Bands
@@ -246,13 +254,8 @@ pub fn stage_claims(engineer: StageEngineer) -> sql.Writable<Claims, sql.Everyon
   Claims.rows().restrict_to("stage_id = {engineer.stage_id}")
 }
 
-// The claims that a caller may see and release.
-fn managed_claims(user: MaybeStaff<Login>) -> sql.Writable<Claims, sql.Everyone> {
-  Claims.rows().where("stage_id in (select stage.id from {visible_stages(user)})")
-}
-
 pub fn visible_claims(user: MaybeStaff<Login>) -> sql.Rows<Claims> {
-  managed_claims(user).read_only()
+  Claims.rows().where("stage_id in (select stage.id from {visible_stages(user)})").read_only()
 }
 
 pub fn releasable_claims(
@@ -260,8 +263,11 @@ pub fn releasable_claims(
   user: MaybeStaff<Login>,
 ) -> sql.Writable<Claims, sql.Everyone> {
   hold_token(edit tx, user.caller.id)
-  _ = hold_stages(edit tx, user.caller)
-  managed_claims(user)
+  held = hold_stages(edit tx, user.caller)
+  if user.staff is not none { return Claims.rows() }
+
+  // A stage that they join from now on isn't held, so they could leave it again before the commit.
+  Claims.rows().where("stage_id = any({held})")
 }
 
 // A check needs every stage's frequencies, whoever is asking, but not whose they are.

@@ -2,7 +2,7 @@
 import error
 import json { Json }
 import sql { Row }
-import server/db { Page, Tx }
+import server/db { Db, Page, Tx }
 import server/http { Created, MaybeStaff }
 import server/verbs { Verbs }
 import ./access { ActingCoordinator, Coordinator, Login }
@@ -50,6 +50,9 @@ fn approve(
 
 // The rule claim_is_in_band refuses this with 409 if it would leave a claim outside every band.
 fn withdraw(acting: ActingCoordinator, edit tx: Tx, stage_id: Int, id: Int) {
+  claim before Db.write { access.take_turn returned _ }
+
+  access.take_turn(edit tx)
   bands = access.all_bands(acting.coordinator)
   tx.must_change("delete from {bands} where id = {id} and stage_id = {stage_id}")
 }

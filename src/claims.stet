@@ -73,11 +73,9 @@ fn check_query_names(request: http.Request) {
 
 data NewClaim is Json { frequency_khz: Khz, label: Label? }
 
-// The transaction is serializable, and reads every carrier before it adds one. So if another claim
-// commits in between, this one runs again and sees it.
 fn request_claim(engineer: StageEngineer, edit tx: Tx, new: NewClaim) -> Created<Claim> {
   // A refusal can't say whose claims are in the way, since this only reads their frequencies.
-  claim never uses Db except [site.load, load_bands, save_claim]
+  claim never uses Db except [access.take_turn, site.load, load_bands, save_claim]
 
   // What's saved is what was asked for, and only while the site is under the quota in NOTES.md.
   claim before save_claim(_, _, khz, label) {
@@ -88,7 +86,10 @@ fn request_claim(engineer: StageEngineer, edit tx: Tx, new: NewClaim) -> Created
   }
 
   // Unless the database fails, a claim is only refused if it would break a rule.
-  claim if save_claim never called and site.load never failed and load_bands never failed {
+  claim if save_claim never called
+      and access.take_turn never failed
+      and site.load never failed
+      and load_bands never failed {
     last site.load returned current
       and last load_bands returned bands
       and not (spectrum.is_in_band(bands, new.frequency_khz)
@@ -105,6 +106,7 @@ fn request_claim(engineer: StageEngineer, edit tx: Tx, new: NewClaim) -> Created
     last spectrum.Site.refusal returned found and found == reason
   }
 
+  access.take_turn(edit tx)
   current = site.load(edit tx)
   bands = load_bands(edit tx, engineer.viewer())
   if current.refusal(bands, new.frequency_khz) is some(refusal) { fail refused(refusal) }
@@ -138,6 +140,9 @@ fn refused(refusal: Refusal) -> error.Error {
 
 // Another stage's claim gets 404, as if it didn't exist.
 fn release(user: MaybeStaff<Login>, edit tx: Tx, id: Int) {
+  claim before Db.write { access.take_turn returned _ }
+
   claims = access.releasable_claims(edit tx, user)
+  access.take_turn(edit tx)
   tx.must_change("delete from {claims} where id = {id}")
 }

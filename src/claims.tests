@@ -4,8 +4,8 @@ import tasks
 import server/scenarios { Reply, TestClient, anonymous, kill, set_peer, start, wait }
 import server/two_worlds
 import ./helpers {
-  Desk, add_band, add_desk, add_engineer, add_person, admin, open_stage, put_limits, stall_writes,
-  with_server,
+  Desk, add_band, add_desk, add_engineer, add_person, admin, hold_turn, open_stage, put_limits,
+  stall, stall_writes, with_server,
 }
 
 with scenarios
@@ -378,6 +378,33 @@ test "a claim, rack or release that's held up doesn't land after the engineer's 
     )
 
     expect_in_order(act, status, seen)
+  })
+}
+
+// Cy's release waits for its turn while they join Ann's stage, and then to commit while they leave.
+test "a release doesn't land after the removal of an engineer who joined while it waited" {
+  with_server(() => {
+    (ann, cy) = (add_desk("ann"), add_desk("cy"))
+    expect ann.outcome(500_000) == "granted"
+    (_, _, status, seen) = tasks.all(
+      () => hold_turn(1s),
+      () => {
+        wait(300ms)
+        stall("select from st_rule_turns for update")
+      },
+      () => {
+        wait(200ms)
+        Act.release.send(cy)
+      },
+      () => {
+        wait(400ms)
+        expect admin().put("/stages/{ann.stage_id}/engineers/{cy.id}", "").status() == 204
+        wait(700ms)
+        remove_and_look(Desk { ..cy, stage_id: ann.stage_id })
+      },
+    )
+
+    expect_in_order(:release, status, seen)
   })
 }
 

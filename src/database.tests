@@ -51,7 +51,7 @@ fn send(edit tx: Tx, write: Write) {
 }
 
 // Sends the writes in one transaction. Returns "saved", or the name of the rule that refused it.
-// It's at read committed, as psql would be, so serializable transactions are no help to the rules.
+// It's at read committed and takes no turn, as with psql, so the rules get no help.
 fn commit(writes: [Write]) -> Text {
   test_db.connect(db.all_read_committed(), connection => {
     with db.Pool = db.new_pool(), db.Db = connection {

@@ -42,6 +42,7 @@ fn hand_over(acting: ActingCoordinator, edit tx: Tx, id: Int, to: Successor) -> 
       and load_claim never failed
       and check_exists never failed
       and access.hold_assignment never failed
+      and access.take_turn never failed
       and claims.load_bands never failed {
     (last access.hold_assignment(_, _, stage_id, engineer_id) returned false
         and stage_id == to.stage_id
@@ -56,11 +57,13 @@ fn hand_over(acting: ActingCoordinator, edit tx: Tx, id: Int, to: Successor) -> 
   claim never uses Db.write except [save_handover]
 
   coordinator = acting.coordinator
+  is_on_crew = access.hold_assignment(edit tx, coordinator, to.stage_id, to.engineer_id)
+  access.take_turn(edit tx)
   held = load_claim(edit tx, coordinator, id)
   check_exists(edit tx, coordinator, to)
   if held.stage_id == to.stage_id and held.engineer_id == to.engineer_id { return held }
 
-  if not access.hold_assignment(edit tx, coordinator, to.stage_id, to.engineer_id) {
+  if not is_on_crew {
     fail error.conflict("that account isn't one of that stage's engineers", code: "not_on_crew")
   }
 
@@ -84,8 +87,7 @@ fn check_exists(edit tx: Tx, coordinator: Coordinator, to: Successor) {
   _ = error.found(tx.find<Account>(access.all_accounts(coordinator), to.engineer_id))
 }
 
-// The row is changed in place, so its frequency is never free. A release or a rack that's under way
-// can't delete it on what it read before: the database has that transaction run again.
+// The row is changed in place, so its frequency is never free.
 fn save_handover(edit tx: Tx, coordinator: Coordinator, id: Int, to: Successor) -> Claim {
   row.required(tx.execute_one<Claim>("""
     update {access.claims_to_hand_over(coordinator)}

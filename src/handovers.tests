@@ -329,7 +329,7 @@ test "of a handover and the old stage's release or rack at once, just one succee
   })
 }
 
-// An engineer's write waits here once its transaction has begun, so what it goes on to read is old.
+// An engineer's write waits here once its transaction has begun, and before it takes its turn.
 fn stall_engineer(desk: Desk) {
   stall("select from assignment where engineer_id = {desk.id} for update")
 }

@@ -7,6 +7,7 @@ import server/scenarios { Reply, TestClient, as_user, wait }
 import server/test_db
 import ./database
 import ./main as server
+import ./access
 
 const admin_token: Str = "the admin's token for tests"
 pub const admin_setting: Text = "ADMIN_TOKEN={admin_token}"
@@ -94,3 +95,13 @@ pub fn stall(lock: sql.Statement) {
 
 // Holds up every write to the claims.
 pub fn stall_writes() { stall("lock table claim in exclusive mode") }
+
+// Keeps the writes to the site waiting for their turns, as racks ahead of them would.
+pub fn hold_turn(time: Duration) {
+  with db.Pool = db.new_pool(), db.Db = test_db.of_scene() {
+    db.transaction_no_retry(tx => {
+      access.take_turn(edit tx)
+      wait(time)
+    })
+  }
+}

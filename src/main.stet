@@ -94,6 +94,30 @@ claim before racks.save_rack inside db.change {
 claim before claims.save_claim inside db.change { racks.save_rack never called }
 claim before site.save_limits inside db.change { racks.save_rack never called }
 
+// No other write can have changed it either, since the transaction had taken its turn by then.
+spec fn has_turn() -> Bool { access.take_turn returned _ }
+
+claim before claims.save_claim inside db.change {
+  has_turn()
+    and after access.take_turn returned _ { site.load returned _ and claims.load_bands returned _ }
+}
+
+claim before racks.save_rack inside db.change {
+  has_turn() and after access.take_turn returned _ {
+    site.load returned _ and claims.load_bands returned _ and racks.load_replaced returned _
+  }
+}
+
+claim before site.save_limits inside db.change {
+  has_turn() and after access.take_turn returned _ { site.load returned _ }
+}
+
+claim before handovers.save_handover inside db.change {
+  has_turn() and after access.take_turn returned _ {
+    handovers.load_claim returned _ and claims.load_bands returned _
+  }
+}
+
 // Nothing is written until the same transaction has found that the caller's token still stands.
 claim before Db.write inside db.change { access.hold_token returned _ }
 
@@ -148,15 +172,15 @@ pub fn main() {
   // Check the settings first, since a migration can't be undone.
   http_config.validate(host)
 
-  // Transactions behave as if they ran one at a time, across all copies of the server. So what a
-  // handler has checked is still true when it commits.
-  var opened = db.open_from_settings(db.all_serializable())
+  // Writes to the site take turns, by `access.take_turn`. Each has to see what was saved while it
+  // waited, which a serializable transaction wouldn't.
+  var opened = db.open_from_settings(db.all_read_committed())
 
-  // The largest rack takes most of a second, and other writes conflict with it all that time. So a
-  // write may need more than the usual 16 tries to get its turn. On a slow machine, a rack also
-  // needs the others to wait for longer than the usual 2 s, or it would lose to them every time.
+  // A write is only run again after a conflict that turns don't cover, as with another program's.
   opened.max_attempts = 100
-  opened.max_write_pause = 5s
+
+  // The database hears nothing from a rack while it's being placed.
+  opened.idle_transaction_timeout = racks.max_placing_time
   opened.migrate<database.Migrations>()
 
   // Up to four cores serve requests. They share what's created above, and the database's

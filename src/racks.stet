@@ -10,10 +10,12 @@ import ./placing { Mic, Noise, Unplaced }
 import ./site
 import ./spectrum { Khz, Site }
 
+// On a full site, placing can take longer than a request's usual 250 ms. It can't move to another
+// thread, since it's in a transaction.
+pub const max_placing_time = 10s
+
 pub fn add_routes(edit router: http.Router<Login>) {
-  // On a full site, placing can take longer than a request's usual 250 ms. It can't move to another
-  // thread, since it's in a transaction.
-  router.with(http.Options { cpu: 10s, accepts_null_as_empty: true }, group => {
+  router.with(http.Options { cpu: max_placing_time, accepts_null_as_empty: true }, group => {
     group.change("POST /stages/:stage_id/racks", request_rack)
     group.query("POST /stages/:stage_id/racks/preview", preview)
   })
@@ -27,9 +29,8 @@ data Rack is Json { mics: Mics, avoid: Avoid = [], replaces: ClaimIds = [] }
 
 data Granted is Json { claims: List<Claim> }
 
-// Like a single claim, this runs again if the site changes between its read and its commit.
 fn request_rack(engineer: StageEngineer, edit tx: Tx, rack: Rack) -> Created<Granted> {
-  claim never uses Db except [plan, save_rack]
+  claim never uses Db except [access.take_turn, plan, save_rack]
 
   // What's saved is this rack's plan for this stage, and it's saved whenever there is one.
   claim before save_rack(_, _, saved, frequencies) {
@@ -46,6 +47,7 @@ fn request_rack(engineer: StageEngineer, edit tx: Tx, rack: Rack) -> Created<Gra
 
   claim if save_rack returned _ { succeeds }
 
+  access.take_turn(edit tx)
   frequencies = plan(edit tx, engineer.viewer(), rack)
   Created(Granted { claims: save_rack(edit tx, engineer, rack, frequencies) })
 }

@@ -33,7 +33,9 @@ fn show_limits(_: SignedIn<Login>, edit tx: Tx) -> Limits { load_limits(edit tx)
 
 fn set_limits(acting: ActingCoordinator, edit tx: Tx, limits: Limits) -> Limits {
   // Unless the database fails, limits are only refused if the active claims would break them.
-  claim if save_limits(limits: limits) never called and load never failed {
+  claim if save_limits(limits: limits) never called
+      and access.take_turn never failed
+      and load never failed {
     last load returned current and not spectrum.is_clean(current.carriers, limits)
   }
 
@@ -44,6 +46,7 @@ fn set_limits(acting: ActingCoordinator, edit tx: Tx, limits: Limits) -> Limits 
 
   claim if save_limits returned _ { succeeds }
 
+  access.take_turn(edit tx)
   if Site { ..load(edit tx), limits }.find_misfit() is some(khz) {
     fail error.conflict("the claim at {khz} kHz would break those limits", code: "claims_conflict")
   }
