@@ -68,7 +68,7 @@ None.
   microphone. An id that's listed twice is malformed, and null is the same as leaving a field out.
 - Claims, racks, releases, handovers, new limits and withdrawals of bands take turns, in the order
   that they reach the database's queue. So each waits for any rack that's ahead of it, even if it's
-  then refused.
+  then refused. A request gets 503 or 504 if it hasn't been answered in two minutes.
 - A handover is checked in this order: the caller (403), the body (400), the claim, the stage and the
   account (404), whether it would change anything (200), the crew (409 `not_on_crew`, which is also
   what a coordinator's account gets), and then the new stage's bands (409 `out_of_band`). So one that

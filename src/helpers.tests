@@ -98,7 +98,9 @@ pub fn stall_writes() { stall("lock table claim in exclusive mode") }
 
 // Keeps the writes to the site waiting for their turns, as racks ahead of them would.
 pub fn hold_turn(time: Duration) {
-  with db.Pool = db.new_pool(), db.Db = test_db.of_scene() {
+  var patient = test_db.of_scene()
+  patient.idle_transaction_timeout = none
+  with db.Pool = db.new_pool(), db.Db = patient {
     db.transaction_no_retry(tx => {
       access.take_turn(edit tx)
       wait(time)

@@ -167,7 +167,10 @@ pub fn main() {
     fail config.invalid("ADMIN_TOKEN", "it's under 16 bytes, so it could be guessed")
   }
 
-  http_config = http.Config { max_body: 65_536, staff_role: Int(Role.coordinator) }
+  // A write may be queued behind the largest rack of every busy engineer. Sixteen of those take
+  // most of the usual 30 s.
+  time_limit = 2m
+  http_config = http.Config { max_body: 65_536, staff_role: Int(Role.coordinator), time_limit }
 
   // Check the settings first, since a migration can't be undone.
   http_config.validate(host)
@@ -175,6 +178,7 @@ pub fn main() {
   // Writes to the site take turns, by `access.take_turn`. Each has to see what was saved while it
   // waited, which a serializable transaction wouldn't.
   var opened = db.open_from_settings(db.all_read_committed())
+  opened.acquire_timeout = time_limit
 
   // A write is only run again after a conflict that turns don't cover, as with another program's.
   opened.max_attempts = 100

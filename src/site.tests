@@ -3,7 +3,8 @@ import tasks
 import server/scenarios { Reply, wait }
 import server/test_db
 import ./helpers {
-  Desk, add_band, add_desk, add_engineer, add_person, admin, put_limits, stall, with_server,
+  Desk, add_band, add_desk, add_engineer, add_person, admin, hold_turn, put_limits, stall,
+  with_server,
 }
 
 with scenarios
@@ -113,5 +114,25 @@ test "of any valid writes that overlap, each succeeds at its first try" (kinds: 
     expect statuses.all(status => status < 300)
     expect test_db.rows("select last_value - (select count(*) from kept) from kept_number_seq")
       == [["0"]]
+  })
+}
+
+// That's longer than 16 of the largest racks take on a full site.
+test "valid writes that queue for 50 seconds all succeed, even with too few connections for them" {
+  set_time_limit(120s)
+  with_server(() => {
+    desks = List.filled_by(16, i => add_desk("engineer {i}"))
+    mic = `{"low_khz":470000,"high_khz":700000,"step_khz":25}`
+    (_, statuses) = tasks.all(
+      () => hold_turn(50s),
+      () => {
+        wait(100ms)
+        tasks.map(desks, desk => {
+          desk.client.post("/stages/{desk.stage_id}/racks", "\{\"mics\":[{mic}]}").status()
+        })
+      },
+    )
+
+    expect statuses == List.filled(16, 201)
   })
 }
