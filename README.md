@@ -10,7 +10,9 @@ and 180 MHz are all granted, though a real 2 × 170 − 520 mix radiates at 180 
 
 ## Running it
 Build it with `stet release`, which writes the server to out/. It needs Postgres 14 or later, and
-creates its own tables. Any number of copies can share one database.
+creates its own tables. Any number of copies can share one database. Each opens up to 24 connections,
+or `SQL_POOL`. A write keeps one while it waits for its turn, so with over 20 writers at once on a
+copy, most reads wait too.
 
     export ADMIN_TOKEN=$(openssl rand -hex 16)    # the first coordinator's token
     DATABASE_URL=postgres://desk@localhost/desk out/main

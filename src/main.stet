@@ -180,6 +180,9 @@ pub fn main() {
   var opened = db.open_from_settings(db.all_read_committed())
   opened.acquire_timeout = time_limit
 
+  // A write keeps its connection while it waits. This leaves some for reads behind 16 engineers.
+  if settings.int("SQL_POOL", 1) is none { opened.set_max_connections(24) }
+
   // A write is only run again after a conflict that turns don't cover, as with another program's.
   opened.max_attempts = 100
 

@@ -1,10 +1,13 @@
 import json
 import tasks
+import server/db { Schema }
 import server/scenarios { Reply, wait }
 import server/test_db
+import ./database
+import ./main as server
 import ./helpers {
-  Desk, add_band, add_desk, add_engineer, add_person, admin, hold_turn, put_limits, stall,
-  with_server,
+  admin_setting, Desk, add_band, add_desk, add_engineer, add_person, admin, hold_turn, put_limits,
+  stall, with_server,
 }
 
 with scenarios
@@ -135,4 +138,32 @@ test "valid writes that queue for 50 seconds all succeed, even with too few conn
 
     expect statuses == List.filled(16, 201)
   })
+}
+
+test "reads don't wait while 16 engineers and a coordinator queue for their turns" {
+  // A scene sets SQL_POOL unless it's given, and an empty one leaves it to the server.
+  test_db.run(
+    server.main,
+    database.Migrations.steps,
+    settings: [admin_setting, "SQL_POOL="],
+    () => {
+      desks = List.filled_by(16, i => add_desk("engineer {i}"))
+      _ = tasks.all(
+        () => hold_turn(5s),
+        () => {
+          wait(100ms)
+          tasks.all(
+            () => tasks.map(desks, desk => desk.outcome(500_000)),
+            () => put_limits(400, 100),
+          )
+        },
+        () => {
+          wait(1s)
+          for path in ["/blockers?frequency_khz=500000", "/limits", "/claims?stage_id=1"] {
+            expect admin().with_timeout(1s).get(path).status() == 200
+          }
+        },
+      )
+    },
+  )
 }
