@@ -203,9 +203,9 @@ starting if the saved claims already interfere, so release those through the ear
   engineer's removal.
 - That valid writes which overlap each succeed at their first try, and that the database reads no
   more than each pair of claims to check one, whatever its statistics say.
-- That the largest rack on a full site is answered within ten seconds, and that it's still granted
-  while others keep claiming and releasing, or handing claims over. slow/busy_site.py times it
-  against 16 busy engineers, and slow/refilled_site.py times new limits on a site that's just been
+- That the largest rack on a full site is answered within ten seconds, even while 16 engineers keep
+  claiming and releasing, or claims are handed over. slow/busy_site.py does that with the rack
+  that's slowest to place, and slow/refilled_site.py times new limits on a site that's just been
   refilled.
 - Sign-in, and who may see and change what.
 - That each part of a query for claims is obeyed, or else the query is refused.
@@ -218,11 +218,10 @@ The scripts in slow/ take too long for `stet test`. To run one on a new database
     stet build
     DATA=$(mktemp -d) PORT=8080 PROGRAM=tmp/main kit/bin/with-database slow/refilled_site.py
 
-Timed by hand with 500 claims, a refusal or a handover takes about 10 ms, a grant 25 ms, and new
-limits 0.1 to 0.6 s. Most of the last two is the database's own check, which grows with the square
-of the claims.
+Timed by hand with 500 claims, a refusal or a handover takes about 10 ms, a grant 25 to 50 ms, and
+new limits 0.2 s. Most of the last two is the database's own check, which grows with the square of
+the claims.
 
-On that site, the largest rack takes about 0.7 s, of which 0.5 s is that check, and its preview 0.15
-to 0.3 s. While four engineers claimed and released without a pause, it took up to 4.5 s, and
-while four claims were handed over without a pause, about 6 s. Racks that arrive together take
-turns, so the last of 15 such racks waited 9 to 10 s.
+On that site, the largest rack takes 0.9 to 1.4 s, of which 0.8 s is that check, and its preview up
+to 0.6 s. While 16 engineers claimed and released without a pause, it took up to 1.7 s. Other writes
+to the site wait for it, so when all 16 kept sending such racks, each waited up to 22 s.

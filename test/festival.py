@@ -273,7 +273,7 @@ def rack_in_time(what, desks, body, route="racks"):
 
 @contextlib.contextmanager
 def busy_site(desks):
-    """Four engineers each keep releasing one of the highest claims, and claiming it again."""
+    """These engineers each keep releasing one of the highest claims, and claiming it again."""
     done = threading.Event()
 
     def work(turn, held):
@@ -283,8 +283,9 @@ def busy_site(desks):
             status, held = call(desks[turn][1], "POST", path, wanted, turn % 2)
             assert status == 201, (status, held)
 
-    with ThreadPoolExecutor(4) as pool:
-        workers = pool.map(work, range(4), admin("GET", "/claims")["items"][-4:])
+    highest = admin("GET", "/claims")["items"][-len(desks) :]
+    with ThreadPoolExecutor(len(desks)) as pool:
+        workers = pool.map(work, range(len(desks)), highest)
         try:
             yield
         finally:
@@ -332,10 +333,12 @@ def fill_with_racks(desks):
 
     # Each microphone has to try all of its tunings, since only the last is free.
     assert rack_in_time("the largest rack", desks, largest) == shares[0]
-    with busy_site(desks[-4:]), timed("the largest rack, while others claim and release"):
-        assert rack(desks, 0, largest_rack(desks[0], 1)) == shares[0]
-    with wandering_guests(desks[-4:]), timed("the largest rack, while claims are handed over"):
-        assert rack(desks, 0, largest_rack(desks[0], 1)) == shares[0]
+    with busy_site(desks[-16:]):
+        what = "the largest rack, while 16 others claim and release"
+        assert rack_in_time(what, desks, largest_rack(desks[0], 1)) == shares[0]
+    with wandering_guests(desks[-4:]):
+        what = "the largest rack, while claims are handed over"
+        assert rack_in_time(what, desks, largest_rack(desks[0], 1)) == shares[0]
     with timed("four of the largest racks at once"):
         assert racks_at_once(desks, [largest_rack(desk, 1) for desk in desks[:4]]) == shares[:4]
     assert on_air() == clean
