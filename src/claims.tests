@@ -130,9 +130,13 @@ test "the list of claims is filtered by stage and paged, and a mistaken filter i
     expect listed(page) == [500_000]
     expect listed(admin().get("/claims?limit=1&after={page.text_at("next")}")) == [502_000]
 
+    expect listed(admin().get("/claims?after=&after=")) == [500_000, 502_000]
+
     missing = ann.client.get("/stages/{bob.stage_id}/bands")
     for client in [admin(), ann.client] {
-      for query in ["stage=1", "stage_id=", "stage_id"] {
+      for query in [
+        "stage=1", "stage_id=", "stage_id", "stage_id=&stage_id=", "stage_id=1&stage_id=",
+      ] {
         expect client.get("/claims?{query}").status() == 400
       }
 
@@ -194,8 +198,9 @@ test "each part of a query for claims is obeyed, or else the query is refused" (
         }
       }
 
-      names_two_stages = sent.count(((_, intent)) => intent is :stage(_)) > 1
-      if names_two_stages or Set.of(sent).size < sent.size { status = 400 }
+      // A name can only have one value. An empty `after` has none.
+      intents = sent.map(((_, intent)) => intent)
+      if intents is [:stage(_), :stage(_)] | [:at_most(_), :at_most(_)] { status = 400 }
       reply = client.get("/claims?{sent.map(((text, _)) => text).join("&")}")
       expect reply.status() == status
       if status == 200 {
