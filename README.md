@@ -73,7 +73,8 @@ and `limit`. Otherwise it's 404 for a stage that doesn't exist, or that the engi
 To retry a write safely, send it with an `Idempotency-Key` header. A retry changes nothing.
 - The retry of a claim, a rack or a handover gets the first reply while each claim in it has the
   stage and the engineer that it shows. That includes a claim that was handed away and then back.
-  Once one is released or in other hands, the retry gets 409 `already_done`.
+  Once one is released or in other hands, the retry gets 409 `already_done`. So does that of an
+  engineer who has left the stage.
 - Any other write's retry gets its first reply, whatever has happened since. So a band's gets 201
   though it's been withdrawn, and a revocation's gets 204 though there's a new token.
 - **Each new write needs a new key,** even if it looks the same, as a second revocation does.
@@ -223,5 +224,5 @@ new limits 0.2 s. Most of the last two is the database's own check, which grows 
 the claims.
 
 On that site, the largest rack takes 0.9 to 1.4 s, of which 0.8 s is that check, and its preview up
-to 0.6 s. While 16 engineers claimed and released without a pause, it took up to 1.7 s. Other writes
+to 0.6 s. While 16 engineers claimed and released without a pause, it took up to 2 s. Other writes
 to the site wait for it, so when all 16 kept sending such racks, each waited up to 22 s.
