@@ -77,7 +77,7 @@ fn request_claim(engineer: StageEngineer, edit tx: Tx, new: NewClaim) -> Created
   // A refusal can't say whose claims are in the way, since this only reads their frequencies.
   claim never uses Db except [access.take_turn, site.load, load_bands, save_claim]
 
-  // What's saved is what was asked for, and only while the site is under the quota in NOTES.md.
+  // What's saved is what was asked for, and only while the site is under the quota in README.md.
   claim before save_claim(_, _, khz, label) {
     khz == new.frequency_khz
       and label == new.label

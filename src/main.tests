@@ -57,7 +57,8 @@ data Done {
   shown: List<ModelClaim>,
 }
 
-// Each method sends a request, expects the answer that NOTES.md gives, and follows its effect.
+// Each method sends a request, expects the answer that README.md and NOTES.md give, and follows its
+// effect.
 type Model {
   spacing: Int = 300,
   margin: Int = 100,
