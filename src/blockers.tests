@@ -1,7 +1,7 @@
 import json
 import random
 import server/scenarios { Reply }
-import ./helpers { Desk, add_desk, add_engineer, admin, put_limits, with_server }
+import ./helpers { add_desk, add_engineer, admin, assign, put_limits, with_server }
 import ./model { model_conflicts, model_is_clean, model_phantoms }
 
 with scenarios
@@ -84,10 +84,9 @@ test "a frequency between two claims is too close to each, and may make phantoms
 
 test "a blocker names the engineer who claimed it, even once they've left or lost their token" {
   with_server(() => {
-    (_, bo) = (add_desk("ann"), add_desk("bo"))
-    colleague = add_engineer("cy", bo.stage_id)
-    cy = Desk { id: colleague.id, client: colleague.client, stage_id: bo.stage_id }
-    expect admin().put("/stages/1/engineers/{cy.id}", "").status() == 204  // Cy works both stages.
+    (ann, bo) = (add_desk("ann"), add_desk("bo"))
+    cy = add_engineer("cy", bo.stage_id)
+    assign(cy.id, ann.stage_id)  // Cy works both stages.
     expect cy.outcome(500_400) == "granted" and bo.outcome(500_000) == "granted"
 
     both = `[{"claim_id":2,"frequency_khz":500000,"stage_id":2,"stage_name":"bo's stage",`

@@ -4,8 +4,8 @@ import tasks
 import server/scenarios { Reply, TestClient, anonymous, kill, set_peer, start, wait }
 import server/two_worlds
 import ./helpers {
-  Desk, add_band, add_desk, add_engineer, add_person, admin, hold_turn, open_stage, put_limits,
-  stall, stall_writes, with_server,
+  Desk, add_band, add_desk, add_engineer, add_person, admin, assign, at_festival, frequencies_in,
+  hold_turn, on_air, put_limits, stall, stall_writes, unassign, with_server,
 }
 
 with scenarios
@@ -91,7 +91,7 @@ test "only a stage's engineers claim for it" {
     (ann, bo) = (add_desk("ann"), add_desk("bo"))
     expect Desk { ..bo, stage_id: ann.stage_id }.ask(500_000).status() == 403
     expect Desk { ..ann, client: admin() }.ask(500_000).status() == 403
-    expect admin().get("/claims").int_at("items.size") == 0
+    expect on_air().size == 0
   })
 }
 
@@ -105,7 +105,7 @@ test "a stage's engineers and the coordinators see and release its claims, and n
     expect bo.client.get("/claims?stage_id={ann.stage_id}").status() == 404
     expect bo.client.get("/claims").int_at("items.size") == 1
     expect colleague.get("/claims").int_at("items.size") == 2
-    expect admin().get("/claims").int_at("items.size") == 3
+    expect on_air().size == 3
     expect admin().get("/claims?stage_id={bo.stage_id}").int_at("items.size") == 1
 
     expect bo.client.delete("/claims/{first}").status() == 404
@@ -114,23 +114,18 @@ test "a stage's engineers and the coordinators see and release its claims, and n
   })
 }
 
-fn listed(reply: Reply) -> List<Int> {
-  List.filled_by(reply.int_at("items.size"), i => reply.int_at("items.{i}.frequency_khz"))
-}
-
 test "the list of claims is filtered by stage and paged, and a mistaken filter is refused" {
-  with_server(() => {
-    (ann, bob) = (open_stage("Main", "Ann"), open_stage("Tent", "Bob"))
+  at_festival((ann, bob) => {
     id = ann.ask(500_000).int_at("id")
     expect bob.outcome(502_000) == "granted"
-    expect listed(admin().get("/claims")) == [500_000, 502_000]
-    expect listed(admin().get("/claims?stage_id={ann.stage_id}")) == [500_000]
+    expect frequencies_in(admin().get("/claims")) == [500_000, 502_000]
+    expect frequencies_in(admin().get("/claims?stage_id={ann.stage_id}")) == [500_000]
 
     page = admin().get("/claims?limit=1")
-    expect listed(page) == [500_000]
-    expect listed(admin().get("/claims?limit=1&after={page.text_at("next")}")) == [502_000]
+    expect frequencies_in(page) == [500_000]
+    expect frequencies_in(admin().get("/claims?limit=1&after={page.text_at("next")}")) == [502_000]
 
-    expect listed(admin().get("/claims?after=&after=")) == [500_000, 502_000]
+    expect frequencies_in(admin().get("/claims?after=&after=")) == [500_000, 502_000]
 
     missing = ann.client.get("/stages/{bob.stage_id}/bands")
     for client in [admin(), ann.client] {
@@ -149,7 +144,7 @@ test "the list of claims is filtered by stage and paged, and a mistaken filter i
     expect anonymous().get("/claims?stage=1").status() == 401
 
     expect ann.client.delete("/claims/{id}").status() == 204
-    expect listed(ann.client.get("/claims?stage_id={ann.stage_id}")) == []
+    expect frequencies_in(ann.client.get("/claims?stage_id={ann.stage_id}")) == []
   })
 }
 
@@ -204,7 +199,7 @@ test "each part of a query for claims is obeyed, or else the query is refused" (
       reply = client.get("/claims?{sent.map(((text, _)) => text).join("&")}")
       expect reply.status() == status
       if status == 200 {
-        expect listed(reply) == right.first_items(most).map(((_, khz)) => khz)
+        expect frequencies_in(reply) == right.first_items(most).map(((_, khz)) => khz)
       }
     }
   })
@@ -214,7 +209,7 @@ test "an engineer who leaves a stage loses access, and their frequency stays pro
   with_server(() => {
     (ann, bo) = (add_desk("ann"), add_desk("bo"))
     id = ann.ask(500_000).int_at("id")
-    expect admin().delete("/stages/{ann.stage_id}/engineers/{ann.id}").status() == 204
+    unassign(ann.id, ann.stage_id)
     expect ann.ask(510_000).status() == 403 and ann.client.delete("/claims/{id}").status() == 404
     expect bo.outcome(500_000) == "too_close"
   })
@@ -266,7 +261,7 @@ test "of two claims at once that are too close, just one succeeds" {
   with_server(() => {
     desks = [add_desk("ann"), add_desk("bo")]
     expect outcomes_at_once(desks, [500_000, each(500_000, 500_100)]) == ["granted", "too_close"]
-    expect admin().get("/claims").int_at("items.size") == 1
+    expect on_air().size == 1
   })
 }
 
@@ -277,7 +272,7 @@ test "of three claims at once that intermodulate, just two succeed" {
     desks = [add_desk("ann"), add_desk("bo"), add_desk("cy")]
     expect outcomes_at_once(desks, [500_000, 501_000, 502_000])
       == ["granted", "granted", "intermodulation"]
-    expect admin().get("/claims").int_at("items.size") == 2
+    expect on_air().size == 2
   })
 }
 
@@ -292,15 +287,14 @@ test "claims at once that don't conflict all succeed" {
 test "a retry gets its grant even if a reply is lost, but not once that's been released" {
   set_time_limit(120s)
   with_server(() => {
-    desk = add_desk("ann")
-    retrying = Desk { ..desk, client: desk.client.with_header("idempotency-key", "k") }
+    retrying = add_desk("ann").with_key()
     _ = simulate(only: [:lost_reply], () => retrying.ask(500_000))
     id = retrying.ask(500_000).int_at("id")
-    expect admin().get("/claims").int_at("items.size") == 1
+    expect on_air().size == 1
 
     expect admin().delete("/claims/{id}").status() == 204
     expect retrying.ask(500_000).status() == 409
-    expect admin().get("/claims").int_at("items.size") == 0
+    expect on_air().size == 0
   })
 }
 
@@ -335,12 +329,10 @@ fn Act.send(self, ann: Desk) -> Int {
   }
 }
 
-fn count_claims() -> Int { admin().get("/claims").int_at("items.size") }
-
 // Returns how many claims the coordinator sees as soon as Ann is gone.
 fn remove_and_look(ann: Desk) -> Int {
-  expect admin().delete("/stages/{ann.stage_id}/engineers/{ann.id}").status() == 204
-  count_claims()
+  unassign(ann.id, ann.stage_id)
+  on_air().size
 }
 
 // Either Ann came first and the coordinator saw it, or she was refused. Nothing changes later.
@@ -350,7 +342,7 @@ fn expect_in_order(act: Act, status: Int, seen: Int) {
     :release => expect (status, seen) is (204, 0) | (404, 1)
   }
 
-  expect count_claims() == seen
+  expect on_air().size == seen
 }
 
 test "a claim, rack or release that races the engineer's removal comes before it, or is refused" {
@@ -403,7 +395,7 @@ test "a release doesn't land after the removal of an engineer who joined while i
       },
       () => {
         wait(400ms)
-        expect admin().put("/stages/{ann.stage_id}/engineers/{cy.id}", "").status() == 204
+        assign(cy.id, ann.stage_id)
         wait(700ms)
         remove_and_look(Desk { ..cy, stage_id: ann.stage_id })
       },
@@ -423,20 +415,21 @@ test "a claim, rack or release that's held up doesn't land after its token's rev
   with_server(() => {
     ann = add_desk("ann")
     expect ann.outcome(500_000) == "granted"
-    cy = if role == "engineer" { add_engineer("cy", ann.stage_id) } else { add_person("cy", role) }
+    cy = add_person("cy", role).at(ann.stage_id)
+    if role == "engineer" { assign(cy.id, ann.stage_id) }
     (_, status, seen) = tasks.all(
       stall_writes,
       () => {
         wait(200ms)
-        act.send(Desk { id: cy.id, client: cy.client, stage_id: ann.stage_id })
+        act.send(cy)
       },
       () => {
         wait(400ms)
         expect admin().delete("/accounts/{cy.id}/token").status() == 204
-        count_claims()
+        on_air().size
       },
     )
 
-    expect (status, seen) == expected and count_claims() == seen
+    expect (status, seen) == expected and on_air().size == seen
   })
 }

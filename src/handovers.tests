@@ -1,50 +1,36 @@
 import tasks
 import server/scenarios { Reply, TestClient, wait }
 import ./helpers {
-  Desk, add_band, add_engineer, add_person, add_stage, admin, open_stage, stall, stall_writes,
-  with_server,
+  Desk, add_band, add_desk, add_engineer, add_person, add_stage, admin, assign, at_festival,
+  claims_json, on_air, send_handover, stall, stall_writes, unassign, with_key,
 }
 
 with scenarios
 
-// Ann works Main, and Bob and Cat work Tent. `granted` is the reply to the only claim, which is
-// Ann's.
-data Festival { ann: Desk, bob: Desk, cat: Desk, id: Int, granted: Text }
+// The claim for a guest's microphone. Ann made it, and `granted` is the reply that she got.
+data Guest { id: Int, granted: Text, ann: Desk }
 
-const guest_vocal: Str = `{"frequency_khz":500000,"label":"Guest vocal"}`
-
-fn add_colleague(name: Str, stage_id: Int) -> Desk {
-  engineer = add_engineer(name, stage_id)
-  Desk { id: engineer.id, client: engineer.client, stage_id }
-}
-
-fn at_festival(scene: fn(Festival)) {
-  with_server(() => {
-    (ann, bob) = (open_stage("Main", "Ann"), open_stage("Tent", "Bob"))
-    cat = add_colleague("Cat", bob.stage_id)
-    reply = ann.client.post("/stages/{ann.stage_id}/claims", guest_vocal)
-    scene(Festival { ann, bob, cat, id: reply.int_at("id"), granted: reply.body })
+// The scene gets the site's only claim, and then Ann, Bob and Cat, who works Tent with Bob.
+fn with_guest(scene: fn(Guest, Desk, Desk, Desk)) {
+  at_festival((ann, bob) => {
+    cat = add_engineer("Cat", bob.stage_id)
+    body = `{"frequency_khz":500000,"label":"Guest vocal"}`
+    reply = ann.client.post("/stages/{ann.stage_id}/claims", body)
+    scene(Guest { id: reply.int_at("id"), granted: reply.body, ann }, ann, bob, cat)
   })
 }
 
-fn send_handover(by: TestClient, id: Int, to: Desk) -> Reply {
-  body = json.object().put("stage_id", to.stage_id).put("engineer_id", to.id).finish()
-  by.post("/claims/{id}/handover", body)
-}
-
-fn Festival.hand_to(self, to: Desk) -> Reply { send_handover(admin(), @id, to) }
+fn Guest.hand_to(self, to: Desk) -> Reply { send_handover(@id, to) }
 
 // The claim as it was granted, but for its stage and engineer.
-fn Festival.held_by(self, desk: Desk) -> Text {
+fn Guest.held_by(self, desk: Desk) -> Text {
   @granted.replace(
     "\"stage_id\":{@ann.stage_id},\"engineer_id\":{@ann.id},",
     "\"stage_id\":{desk.stage_id},\"engineer_id\":{desk.id},",
   )
 }
 
-fn Festival.is_held_by(self, desk: Desk) -> Bool { listed_by(admin()) == "[{@held_by(desk)}]" }
-
-fn listed_by(client: TestClient) -> Text { client.get("/claims").json_at("items") }
+fn Guest.is_held_by(self, desk: Desk) -> Bool { claims_json() == "[{@held_by(desk)}]" }
 
 fn blockers_of(khz: Int) -> List<Text> {
   reply = admin().get("/blockers?frequency_khz={khz}")
@@ -55,113 +41,104 @@ fn blockers_of(khz: Int) -> List<Text> {
   })
 }
 
-fn Desk.release(self, id: Int) -> Reply { @client.delete("/claims/{id}") }
-
 fn Desk.replace(self, id: Int, route: Str = "racks") -> Reply {
   mic = `{"low_khz":500000,"high_khz":501000,"step_khz":25}`
   @client.post("/stages/{@stage_id}/{route}", "\{\"mics\":[{mic}],\"replaces\":[{id}]}")
 }
 
-fn remove(desk: Desk) {
-  expect admin().delete("/stages/{desk.stage_id}/engineers/{desk.id}").status() == 204
-}
-
 // ## Handovers
 
 test "a handover changes only the claim's stage and engineer, as lists and blockers show" {
-  at_festival(site => {
+  with_guest((guest, ann, bob, cat) => {
     wait(1h)
-    reply = site.hand_to(site.bob)
-    expect reply.status() == 200 and reply.body == site.held_by(site.bob)
-    expect reply.int_at("stage_id") == site.bob.stage_id
-      and reply.int_at("engineer_id") == site.bob.id
+    reply = guest.hand_to(bob)
+    expect reply.status() == 200 and reply.body == guest.held_by(bob)
+    expect reply.int_at("stage_id") == bob.stage_id and reply.int_at("engineer_id") == bob.id
 
-    for desk in [site.bob, site.cat] { expect listed_by(desk.client) == "[{reply.body}]" }
-    expect listed_by(site.ann.client) == "[]"
+    for desk in [bob, cat] { expect claims_json(desk.client) == "[{reply.body}]" }
+    expect claims_json(ann.client) == "[]"
 
     expect blockers_of(500_100) == ["500000 Tent Bob"]
     blockers = admin().get("/blockers?frequency_khz=500100")
-    expect blockers.int_at("blockers.0.claim_id") == site.id
+    expect blockers.int_at("blockers.0.claim_id") == guest.id
     expect blockers.text_at("blockers.0.label") == "Guest vocal"
   })
 }
 
 test "after a handover, the new stage's engineers release the claim, and the old one's can't" {
-  at_festival(site => {
-    expect site.hand_to(site.bob).status() == 200
-    expect site.ann.release(site.id).status() == 404
-    for route in ["racks", "racks/preview"] {
-      expect site.ann.replace(site.id, route).status() == 404
-    }
+  with_guest((guest, ann, bob, cat) => {
+    expect guest.hand_to(bob).status() == 200
+    expect ann.release(guest.id).status() == 404
+    for route in ["racks", "racks/preview"] { expect ann.replace(guest.id, route).status() == 404 }
 
-    expect site.ann.outcome(500_000) == "too_close"
-    expect site.cat.release(site.id).status() == 204
+    expect ann.outcome(500_000) == "too_close"
+    expect cat.release(guest.id).status() == 204
   })
 }
 
 test "after a handover, a rack of the new stage replaces the claim" {
-  at_festival(site => {
-    expect site.hand_to(site.bob).status() == 200
-    rack = site.bob.replace(site.id)
+  with_guest((guest, _, bob, _) => {
+    expect guest.hand_to(bob).status() == 200
+    rack = bob.replace(guest.id)
     expect rack.int_at("claims.0.frequency_khz") == 500_000
-      and rack.int_at("claims.0.id") != site.id
-    expect listed_by(admin()) == rack.json_at("claims")
+      and rack.int_at("claims.0.id") != guest.id
+    expect claims_json() == rack.json_at("claims")
   })
 }
 
 test "a handover leaves the old stage its other claims, which still mix with that one" {
-  at_festival(site => {
-    other = site.ann.ask(502_000)
-    expect site.hand_to(site.bob).status() == 200
-    expect listed_by(site.ann.client) == "[{other.body}]"
-    expect site.bob.outcome(504_000) == "intermodulation"
+  with_guest((guest, ann, bob, _) => {
+    other = ann.ask(502_000)
+    expect guest.hand_to(bob).status() == 200
+    expect claims_json(ann.client) == "[{other.body}]"
+    expect bob.outcome(504_000) == "intermodulation"
     expect blockers_of(504_000) == ["500000 Tent Bob", "502000 Main Ann"]
   })
 }
 
 test "a claim may be handed to a colleague, to its own engineer, and back" {
-  at_festival(site => {
+  with_guest((guest, ann, bob, cat) => {
     for (desk, shown) in [
-      (site.bob, "500000 Tent Bob"),
-      (site.cat, "500000 Tent Cat"),
-      (site.cat, "500000 Tent Cat"),
-      (site.ann, "500000 Main Ann"),
+      (bob, "500000 Tent Bob"),
+      (cat, "500000 Tent Cat"),
+      (cat, "500000 Tent Cat"),
+      (ann, "500000 Main Ann"),
     ] {
-      reply = site.hand_to(desk)
-      expect reply.status() == 200 and reply.body == site.held_by(desk)
+      reply = guest.hand_to(desk)
+      expect reply.status() == 200 and reply.body == guest.held_by(desk)
       expect blockers_of(500_000) == [shown]
     }
 
-    expect listed_by(admin()) == "[{site.granted}]"
+    expect claims_json() == "[{guest.granted}]"
   })
 }
 
 test "an engineer who works both stages may keep the claim, but only replaces it on the new one" {
-  at_festival(site => {
-    ann_at_tent = Desk { ..site.ann, stage_id: site.bob.stage_id }
-    expect admin().put("/stages/{site.bob.stage_id}/engineers/{site.ann.id}", "").status() == 204
-    expect site.hand_to(ann_at_tent).status() == 200 and site.is_held_by(ann_at_tent)
-    expect site.ann.replace(site.id).status() == 404
-    expect ann_at_tent.replace(site.id).status() == 201
+  with_guest((guest, ann, bob, _) => {
+    ann_at_tent = Desk { ..ann, stage_id: bob.stage_id }
+    assign(ann.id, bob.stage_id)
+    expect guest.hand_to(ann_at_tent).status() == 200 and guest.is_held_by(ann_at_tent)
+    expect ann.replace(guest.id).status() == 404
+    expect ann_at_tent.replace(guest.id).status() == 201
   })
 }
 
 test "a claim whose engineer has left can stay as it is, or be handed on, but not back to them" {
-  at_festival(site => {
-    remove(site.ann)
-    expect site.hand_to(site.ann).body == site.granted
-    expect site.hand_to(site.bob).status() == 200
-    expect site.hand_to(site.ann).text_at("code") == "not_on_crew" and site.is_held_by(site.bob)
+  with_guest((guest, ann, bob, _) => {
+    unassign(ann.id, ann.stage_id)
+    expect guest.hand_to(ann).body == guest.granted
+    expect guest.hand_to(bob).status() == 200
+    expect guest.hand_to(ann).text_at("code") == "not_on_crew" and guest.is_held_by(bob)
   })
 }
 
 // ## Refusals
 
 test "a handover is refused for its caller, then its body, then what doesn't exist" {
-  at_festival(site => {
-    for id in [site.id, 99] {
-      for desk in [site.ann, site.bob] {
-        expect send_handover(desk.client, id, site.bob).status() == 403
+  with_guest((guest, ann, bob, _) => {
+    for id in [guest.id, 99] {
+      for desk in [ann, bob] {
+        expect send_handover(id, bob, by: desk.client).status() == 403
         expect desk.client.post("/claims/{id}/handover", `{}`).status() == 403
       }
 
@@ -177,62 +154,56 @@ test "a handover is refused for its caller, then its body, then what doesn't exi
     }
 
     for missing in [99, 0, -1, Int.max_value()] {
-      expect send_handover(admin(), missing, site.bob).status() == 404
-      expect site.hand_to(Desk { ..site.bob, stage_id: missing }).status() == 404
-      expect site.hand_to(Desk { ..site.bob, id: missing }).status() == 404
+      expect send_handover(missing, bob).status() == 404
+      expect guest.hand_to(Desk { ..bob, stage_id: missing }).status() == 404
+      expect guest.hand_to(Desk { ..bob, id: missing }).status() == 404
     }
 
-    expect site.is_held_by(site.ann)
+    expect guest.is_held_by(ann)
   })
 }
 
 test "a handover needs an account that works the stage, whatever its bands" {
-  at_festival(site => {
+  with_guest((guest, ann, bob, _) => {
     for to in [
-      Desk { ..site.ann, stage_id: site.bob.stage_id },
-      Desk { ..site.bob, stage_id: site.ann.stage_id },
-      Desk { ..site.bob, id: access.admin_id },
-      Desk { ..site.bob, stage_id: add_stage("Field") },
+      Desk { ..ann, stage_id: bob.stage_id },
+      Desk { ..bob, stage_id: ann.stage_id },
+      Desk { ..bob, id: access.admin_id },
+      Desk { ..bob, stage_id: add_stage("Field") },
     ] {
-      reply = site.hand_to(to)
+      reply = guest.hand_to(to)
       expect reply.status() == 409
       expect reply.body
         == `{"error":"that account isn't one of that stage's engineers","code":"not_on_crew"}`
     }
 
-    expect site.is_held_by(site.ann)
+    expect guest.is_held_by(ann)
   })
 }
 
 test "a handover needs a band of the new stage, which includes its edges" {
   (low, high) = each((499_000, 500_000), (500_000, 501_000))
-  at_festival(site => {
-    dee = add_colleague("Dee", add_stage("Field"))
-    expect site.hand_to(dee).text_at("code") == "out_of_band"
+  with_guest((guest, ann, _, _) => {
+    dee = add_engineer("Dee", add_stage("Field"))
+    expect guest.hand_to(dee).text_at("code") == "out_of_band"
 
     expect add_band(dee.stage_id, 470_000, 499_999).status() == 201
     expect add_band(dee.stage_id, 500_001, 608_000).status() == 201
-    reply = site.hand_to(dee)
-    expect reply.status() == 409 and site.is_held_by(site.ann)
+    reply = guest.hand_to(dee)
+    expect reply.status() == 409 and guest.is_held_by(ann)
     expect reply.body
       == `{"error":"500000 kHz isn't in a band approved for that stage","code":"out_of_band"}`
 
     band = add_band(dee.stage_id, low, high).int_at("id")
-    expect site.hand_to(dee).status() == 200
+    expect guest.hand_to(dee).status() == 200
 
     // It's now the new stage's band that can't be withdrawn.
     expect admin().delete("/stages/{dee.stage_id}/bands/{band}").status() == 409
-    expect admin().delete("/stages/{site.ann.stage_id}/bands/1").status() == 204
+    expect admin().delete("/stages/{ann.stage_id}/bands/1").status() == 204
   })
 }
 
 // ## Retries
-
-fn with_key(client: TestClient, key: Str = "k") -> TestClient {
-  client.with_header("idempotency-key", key)
-}
-
-fn Desk.with_key(self, key: Str) -> Desk { Desk { ..self, client: with_key(@client, key) } }
 
 fn expect_already_done(reply: Reply) {
   expect reply.status() == 409 and reply.text_at("code") == "already_done"
@@ -240,51 +211,49 @@ fn expect_already_done(reply: Reply) {
 
 test "a handover's retry gets the first reply, until the claim is handed on or released" {
   set_time_limit(120s)
-  at_festival(site => {
-    _ = simulate(only: [:lost_reply], () => send_handover(with_key(admin()), site.id, site.bob))
-    again = send_handover(with_key(admin()), site.id, site.bob)
-    expect again.status() == 200 and again.body == site.held_by(site.bob)
+  with_guest((guest, ann, bob, cat) => {
+    _ = simulate(only: [:lost_reply], () => send_handover(guest.id, bob, by: with_key(admin())))
+    again = send_handover(guest.id, bob, by: with_key(admin()))
+    expect again.status() == 200 and again.body == guest.held_by(bob)
 
-    for later in [site.cat, site.ann] {
-      expect site.hand_to(later).status() == 200
-      expect_already_done(send_handover(with_key(admin()), site.id, site.bob))
-      expect send_handover(with_key(admin()), site.id, site.cat).text_at("code") == "key_reused"
-      expect site.is_held_by(later)
+    for later in [cat, ann] {
+      expect guest.hand_to(later).status() == 200
+      expect_already_done(send_handover(guest.id, bob, by: with_key(admin())))
+      expect send_handover(guest.id, cat, by: with_key(admin())).text_at("code") == "key_reused"
+      expect guest.is_held_by(later)
     }
 
-    expect site.ann.release(site.id).status() == 204
-    expect_already_done(send_handover(with_key(admin()), site.id, site.bob))
+    expect ann.release(guest.id).status() == 204
+    expect_already_done(send_handover(guest.id, bob, by: with_key(admin())))
   })
 }
 
 test "once a claim is handed over, its retry is answered as if it had been released" {
-  with_server(() => {
-    (ann, bob) = (open_stage("Main", "Ann").with_key("k"), open_stage("Tent", "Bob"))
-    first = ann.ask(500_000)
+  at_festival((ann, bob) => {
+    first = ann.with_key().ask(500_000)
     id = first.int_at("id")
-    expect first.status() == 201 and ann.ask(500_000).body == first.body
+    expect first.status() == 201 and ann.with_key().ask(500_000).body == first.body
 
-    expect send_handover(admin(), id, ann).status() == 200
-    again = ann.ask(500_000)
+    expect send_handover(id, ann).status() == 200
+    again = ann.with_key().ask(500_000)
     expect again.status() == 201 and again.body == first.body
 
-    handed = send_handover(admin(), id, bob)
-    stale = ann.ask(500_000)
+    handed = send_handover(id, bob)
+    stale = ann.with_key().ask(500_000)
     expect_already_done(stale)
     expect handed.int_at("stage_id") == bob.stage_id and handed.int_at("engineer_id") == bob.id
-    expect listed_by(admin()) == "[{handed.body}]"
+    expect claims_json() == "[{handed.body}]"
 
     // So it doesn't say who has it, or even that anyone does.
     expect bob.release(id).status() == 204
-    released = ann.ask(500_000)
+    released = ann.with_key().ask(500_000)
     expect released.body == stale.body
     expect released.header("x-already-done") == stale.header("x-already-done")
   })
 }
 
 test "a rack's retry gets 409 once any of its claims is handed over, and other retries don't" {
-  with_server(() => {
-    (ann, bob) = (open_stage("Main", "Ann"), open_stage("Tent", "Bob"))
+  at_festival((ann, bob) => {
     mic = `{"low_khz":470000,"high_khz":608000,"step_khz":25}`
     (path, body) = ("/stages/{ann.stage_id}/racks", "\{\"mics\":[{mic},{mic}]}")
     rack = with_key(ann.client, "rack").post(path, body)
@@ -292,11 +261,11 @@ test "a rack's retry gets 409 once any of its claims is handed over, and other r
       and rack.int_at("claims.1.frequency_khz") == 470_300
     single = ann.with_key("single").ask(500_000)
 
-    handed = send_handover(admin(), rack.int_at("claims.1.id"), bob)
+    handed = send_handover(rack.int_at("claims.1.id"), bob)
     expect_already_done(with_key(ann.client, "rack").post(path, body))
     again = ann.with_key("single").ask(500_000)
     expect again.status() == 201 and again.body == single.body
-    expect listed_by(admin()) == "[{rack.json_at("claims.0")},{handed.body},{single.body}]"
+    expect claims_json() == "[{rack.json_at("claims.0")},{handed.body},{single.body}]"
   })
 }
 
@@ -315,16 +284,16 @@ fn Ending.send(self, desk: Desk, id: Int) -> Int {
 test "of a handover and the old stage's release or rack at once, just one succeeds" {
   set_time_limit(120s)
   (ending, ended, claims_left) = each((Ending.release, 204, 0), (Ending.rack, 201, 1))
-  at_festival(site => {
+  with_guest((guest, ann, bob, _) => {
     statuses = simulate(only: [], () => {
-      tasks.all(() => ending.send(site.ann, site.id), () => site.hand_to(site.bob).status())
+      tasks.all(() => ending.send(ann, guest.id), () => guest.hand_to(bob).status())
     })
 
     if statuses == (404, 200) {
-      expect site.is_held_by(site.bob)
+      expect guest.is_held_by(bob)
     } else {
-      expect statuses == (ended, 404) and listed_by(site.bob.client) == "[]"
-      expect admin().get("/claims").int_at("items.size") == claims_left
+      expect statuses == (ended, 404) and claims_json(bob.client) == "[]"
+      expect on_air().size == claims_left
     }
   })
 }
@@ -336,108 +305,104 @@ fn stall_engineer(desk: Desk) {
 
 test "a release or rack that began before a handover was answered doesn't land after it" {
   ending = each(Ending.all)
-  at_festival(site => {
+  with_guest((guest, ann, bob, _) => {
     (_, (status, ended_at), handed_at) = tasks.all(
-      () => stall_engineer(site.ann),
+      () => stall_engineer(ann),
       () => {
         wait(200ms)
-        (ending.send(site.ann, site.id), Clock.now())
+        (ending.send(ann, guest.id), Clock.now())
       },
       () => {
         wait(400ms)
-        expect site.hand_to(site.bob).status() == 200
+        expect guest.hand_to(bob).status() == 200
         Clock.now()
       },
     )
 
-    expect handed_at < ended_at and status == 404 and site.is_held_by(site.bob)
+    expect handed_at < ended_at and status == 404 and guest.is_held_by(bob)
   })
 }
 
 test "nobody finds the frequency free during a handover, even one that's cut short" {
   set_time_limit(120s)
-  at_festival(site => {
+  with_guest((guest, _, bob, cat) => {
     (reply, rival, look) = simulate(() => {
-      tasks.all(
-        () => site.hand_to(site.bob),
-        () => site.cat.ask(500_000),
-        () => admin().get("/claims"),
-      )
+      tasks.all(() => guest.hand_to(bob), () => cat.ask(500_000), () => admin().get("/claims"))
     })
 
-    wholes = ["[{site.granted}]", "[{site.held_by(site.bob)}]"]
-    expect rival.end is not :status(201) and wholes.has(listed_by(admin()))
+    wholes = ["[{guest.granted}]", "[{guest.held_by(bob)}]"]
+    expect rival.end is not :status(201) and wholes.has(claims_json())
     if look.end is :status(200) { expect wholes.has(look.json_at("items")) }
-    if reply.end is :status(200) { expect site.is_held_by(site.bob) }
+    if reply.end is :status(200) { expect guest.is_held_by(bob) }
   })
 }
 
 test "two handovers at once both succeed, as if they took turns" {
   set_time_limit(120s)
-  at_festival(site => {
-    dee = open_stage("Field", "Dee")
-    replies = simulate(only: [], () => tasks.map([site.bob, dee], desk => site.hand_to(desk).body))
-    expect replies == [site.held_by(site.bob), site.held_by(dee)]
-    expect site.is_held_by(site.bob) or site.is_held_by(dee)
+  with_guest((guest, _, bob, _) => {
+    dee = add_desk("Dee", "Field", 608_000)
+    replies = simulate(only: [], () => tasks.map([bob, dee], desk => guest.hand_to(desk).body))
+    expect replies == [guest.held_by(bob), guest.held_by(dee)]
+    expect guest.is_held_by(bob) or guest.is_held_by(dee)
   })
 }
 
 test "of a handover and the withdrawal of the new stage's band, just one succeeds" {
   set_time_limit(120s)
-  at_festival(site => {
+  with_guest((guest, ann, bob, _) => {
     (handover, withdrawal) = simulate(only: [], () => {
       tasks.all(
-        () => site.hand_to(site.bob),
-        () => admin().delete("/stages/{site.bob.stage_id}/bands/2").status(),
+        () => guest.hand_to(bob),
+        () => admin().delete("/stages/{bob.stage_id}/bands/2").status(),
       )
     })
 
     if withdrawal == 204 {
-      expect handover.text_at("code") == "out_of_band" and site.is_held_by(site.ann)
+      expect handover.text_at("code") == "out_of_band" and guest.is_held_by(ann)
     } else {
-      expect (handover.status(), withdrawal) == (200, 409) and site.is_held_by(site.bob)
+      expect (handover.status(), withdrawal) == (200, 409) and guest.is_held_by(bob)
     }
   })
 }
 
 test "a handover that races the new engineer's removal comes before it, or is refused" {
   set_time_limit(120s)
-  at_festival(site => {
+  with_guest((guest, ann, bob, _) => {
     (reply, seen) = simulate(only: [], () => {
       tasks.all(
-        () => site.hand_to(site.bob),
+        () => guest.hand_to(bob),
         () => {
-          remove(site.bob)
-          listed_by(admin())
+          unassign(bob.id, bob.stage_id)
+          claims_json()
         },
       )
     })
 
     if reply.status() != 200 { expect reply.text_at("code") == "not_on_crew" }
-    expect site.is_held_by(if reply.status() == 200 { site.bob } else { site.ann })
-    expect listed_by(admin()) == seen
+    expect guest.is_held_by(if reply.status() == 200 { bob } else { ann })
+    expect claims_json() == seen
   })
 }
 
 test "a handover that's held up doesn't land after its token's end or its engineer's removal" {
   ends_token = each(true, false)
-  at_festival(site => {
+  with_guest((guest, _, bob, _) => {
     cy = add_person("Cy", "coordinator")
     (_, status, was_handed_over) = tasks.all(
       stall_writes,
       () => {
         wait(200ms)
-        send_handover(cy.client, site.id, site.bob).status()
+        send_handover(guest.id, bob, by: cy.client).status()
       },
       () => {
         wait(400ms)
         if ends_token {
           expect admin().delete("/accounts/{cy.id}/token").status() == 204
         } else {
-          remove(site.bob)
+          unassign(bob.id, bob.stage_id)
         }
 
-        site.is_held_by(site.bob)
+        guest.is_held_by(bob)
       },
     )
 

@@ -1,6 +1,6 @@
 // Steps that the scenes share. A scene runs the real server beside an empty database, on a
 // simulated network and clock.
-import json
+import json { Json }
 import sql
 import server/db { Schema }
 import server/scenarios { Reply, TestClient, as_user, wait }
@@ -16,13 +16,36 @@ pub fn with_server(scene: fn()) {
   test_db.run(server.main, database.Migrations.steps, settings: [admin_setting], scene)
 }
 
+// Ann works Main, and Bob works Tent. Each stage has 470 to 608 MHz.
+pub fn at_festival(scene: fn(Desk, Desk)) {
+  with_server(() => scene(add_desk("Ann", "Main", 608_000), add_desk("Bob", "Tent", 608_000)))
+}
+
+// ## Callers
+
 pub fn with_token(name: Str, token: Str) -> TestClient {
   as_user(name).with_header("authorization", "Bearer {token}")
 }
 
 pub fn admin() -> TestClient { with_token("admin", admin_token) }
 
+pub fn with_key(client: TestClient, key: Str = "k") -> TestClient {
+  client.with_header("idempotency-key", key)
+}
+
 pub data Person { id: Int, client: TestClient }
+
+// Someone who sends requests for a stage. It's usually one of its engineers.
+pub data Desk { id: Int, client: TestClient, stage_id: Int }
+
+pub fn Person.at(self, stage_id: Int) -> Desk { Desk { id: @id, client: @client, stage_id } }
+
+pub fn Desk.with_key(self, key: Str = "k") -> Desk {
+  Desk { ..self, client: with_key(@client, key) }
+}
+
+// ## What a coordinator does
+// The admin does it, unless `by` is someone else.
 
 pub fn add_person(name: Str, role: Str = "engineer") -> Person {
   body = json.object().put("name", name).put("role", role).finish()
@@ -34,40 +57,43 @@ pub fn add_stage(name: Str) -> Int {
   admin().post("/stages", json.object().put("name", name).finish()).int_at("id")
 }
 
-pub fn add_engineer(name: Str, stage_id: Int) -> Person {
+pub fn assign(engineer_id: Int, stage_id: Int) {
+  expect admin().put("/stages/{stage_id}/engineers/{engineer_id}", "").status() == 204
+}
+
+pub fn unassign(engineer_id: Int, stage_id: Int) {
+  expect admin().delete("/stages/{stage_id}/engineers/{engineer_id}").status() == 204
+}
+
+pub fn add_engineer(name: Str, stage_id: Int) -> Desk {
   engineer = add_person(name)
-  expect admin().put("/stages/{stage_id}/engineers/{engineer.id}", "").status() == 204
-  engineer
+  assign(engineer.id, stage_id)
+  engineer.at(stage_id)
 }
 
-pub fn add_band(stage_id: Int, low_khz: Int, high_khz: Int) -> Reply {
+// Adds a stage that has one band, from 470 MHz up, and an engineer for it.
+pub fn add_desk(name: Str, stage_name: Str? = none, high_khz: Int = 700_000) -> Desk {
+  stage_id = add_stage(stage_name else "{name}'s stage")
+  expect add_band(stage_id, 470_000, high_khz).status() == 201
+  add_engineer(name, stage_id)
+}
+
+pub fn add_band(stage_id: Int, low_khz: Int, high_khz: Int, by: TestClient = admin()) -> Reply {
   body = json.object().put("low_khz", low_khz).put("high_khz", high_khz).finish()
-  admin().post("/stages/{stage_id}/bands", body)
+  by.post("/stages/{stage_id}/bands", body)
 }
 
-pub fn put_limits(spacing_khz: Int, margin_khz: Int) -> Reply {
+pub fn put_limits(spacing_khz: Int, margin_khz: Int, by: TestClient = admin()) -> Reply {
   body = json.object().put("spacing_khz", spacing_khz).put("margin_khz", margin_khz).finish()
-  admin().put("/limits", body)
+  by.put("/limits", body)
 }
 
-// An engineer at work on a stage.
-pub data Desk { id: Int, client: TestClient, stage_id: Int }
-
-// Adds a stage that has 470 to 700 MHz, and an engineer for it.
-pub fn add_desk(name: Str) -> Desk {
-  stage_id = add_stage("{name}'s stage")
-  expect add_band(stage_id, 470_000, 700_000).status() == 201
-  Person { id, client } = take add_engineer(name, stage_id)
-  Desk { id, client, stage_id }
+pub fn send_handover(id: Int, to: Desk, by: TestClient = admin()) -> Reply {
+  body = json.object().put("stage_id", to.stage_id).put("engineer_id", to.id).finish()
+  by.post("/claims/{id}/handover", body)
 }
 
-// Adds a stage that has 470 to 608 MHz, as in the tickets' cases, and an engineer for it.
-pub fn open_stage(stage: Str, name: Str) -> Desk {
-  stage_id = add_stage(stage)
-  expect add_band(stage_id, 470_000, 608_000).status() == 201
-  engineer = add_engineer(name, stage_id)
-  Desk { id: engineer.id, client: engineer.client, stage_id }
-}
+// ## Claims
 
 pub fn Desk.ask(self, frequency_khz: Int) -> Reply {
   body = json.object().put("frequency_khz", frequency_khz).finish()
@@ -81,6 +107,29 @@ pub fn Desk.outcome(self, frequency_khz: Int) -> Text {
   expect reply.status() == 409
   reply.text_at("code")
 }
+
+pub fn Desk.release(self, id: Int) -> Reply { @client.delete("/claims/{id}") }
+
+// ## Lists of claims
+
+pub data ShownClaim is Json { id: Int, stage_id: Int, engineer_id: Int, frequency_khz: Int }
+
+// A page has its claims in "items", and a rack's reply in "claims".
+pub fn claims_in(reply: Reply, list: Str = "items") -> List<ShownClaim> {
+  json.decode<List<ShownClaim>>(reply.json_at(list)) catch e { panic("not a list of claims: {e}") }
+}
+
+pub fn frequencies_in(reply: Reply, list: Str = "items") -> List<Int> {
+  claims_in(reply, list).map(each => each.frequency_khz)
+}
+
+// The frequencies in use on the whole site.
+pub fn on_air() -> List<Int> { frequencies_in(admin().get("/claims")) }
+
+// The claims that someone sees, as they were sent, to compare every field.
+pub fn claims_json(viewer: TestClient = admin()) -> Text { viewer.get("/claims").json_at("items") }
+
+// ## Holding up the database
 
 // Holds a lock for a second, as a busy database might.
 pub fn stall(lock: sql.Statement) {

@@ -5,7 +5,8 @@ import server/db { Schema }
 import server/scenarios { Reply, TestClient, run_command }
 import server/test_db
 import ./helpers {
-  Desk, Person, add_band, add_person, add_stage, admin, admin_setting, put_limits, with_server,
+  Person, ShownClaim, add_band, add_person, add_stage, admin, admin_setting, assign, claims_in,
+  on_air, put_limits, unassign, with_key, with_server,
 }
 import ./model { ModelMic, model_is_clean, model_rack }
 
@@ -27,7 +28,7 @@ const earlier_claims: Sql = """
 test "an upgrade keeps the claims of a clean site" {
   steps = database.Migrations.steps[..first_release]
   test_db.run(main, steps, settings: [admin_setting], inserts: [earlier_claims], () => {
-    expect admin().get("/claims").int_at("items.size") == 3
+    expect on_air().size == 3
     expect admin().get("/claims").json_at("items.0.label") == "null"
     expect admin().get("/blockers?frequency_khz=500000").json_at("blockers.0.label") == "null"
   })
@@ -46,7 +47,6 @@ test "an upgrade stops if the saved claims already interfere" {
 // Three engineers move among two stages, while the bands and the limits change under their claims.
 
 data ModelBand { id: Int, stage_id: Int, low: Int, high: Int }
-data ModelClaim { id: Int, stage_id: Int, engineer_id: Int, khz: Int }
 
 // A write that succeeded under an idempotency key, and the claims that its reply showed.
 data Done {
@@ -54,7 +54,7 @@ data Done {
   path: Text,
   body: Text,
   first: (Int, Text),
-  shown: List<ModelClaim>,
+  shown: List<ShownClaim>,
 }
 
 // Each method sends a request, expects the answer that README.md and NOTES.md give, and follows its
@@ -64,7 +64,7 @@ type Model {
   margin: Int = 100,
   crew: List<(Int, Int)> = [],
   bands: List<ModelBand> = [],
-  claims: List<ModelClaim> = [],
+  claims: List<ShownClaim> = [],
   done: List<Done> = [],
 }
 
@@ -72,17 +72,17 @@ fn covers(bands: [ModelBand], stage_id: Int, khz: Int) -> Bool {
   bands.any(band => band.stage_id == stage_id and band.low <= khz <= band.high)
 }
 
-fn Model.carriers(self) -> List<Int> { @claims.map(each => each.khz) }
+fn Model.carriers(self) -> List<Int> { @claims.map(each => each.frequency_khz) }
 
 // Sends a write whose reply shows claims, under a new key, and remembers it for a retry.
 fn Model.post(edit self, by: TestClient, path: Str, body: Str) -> Reply {
-  client = by.with_header("idempotency-key", "{@done.size}")
+  client = with_key(by, "{@done.size}")
   reply = client.post(path, body)
   if reply.status() < 300 {
     shown = if path.ends_with("/racks") {
       claims_in(reply, "claims")
     } else {
-      [claim_at(reply, "")]
+      [json.decode<ShownClaim>(reply.body)]
     }
 
     @done.push(Done { client, path, body, first: (reply.status(), reply.body), shown })
@@ -104,12 +104,11 @@ fn Model.retry(self, done: Done) {
 }
 
 fn Model.join_or_leave(edit self, engineer: Person, stage_id: Int) {
-  path = "/stages/{stage_id}/engineers/{engineer.id}"
   if @crew.find((engineer.id, stage_id)) is some(at) {
-    expect admin().delete(path).status() == 204
+    unassign(engineer.id, stage_id)
     @crew.remove(at)
   } else {
-    expect admin().put(path, "").status() == 204
+    assign(engineer.id, stage_id)
     @crew.push((engineer.id, stage_id))
   }
 }
@@ -124,7 +123,7 @@ fn Model.approve(edit self, stage_id: Int, low: Int, high: Int) {
 
 fn Model.withdraw(edit self, band: ModelBand) {
   rest = @bands.filter(each => each != band)
-  is_spare = @claims.all(each => covers(rest, each.stage_id, each.khz))
+  is_spare = @claims.all(each => covers(rest, each.stage_id, each.frequency_khz))
   expect admin().delete("/stages/{band.stage_id}/bands/{band.id}").status()
     == if is_spare { 204 } else { 409 }
   if is_spare { @bands = rest }
@@ -143,12 +142,17 @@ fn Model.ask(edit self, engineer: Person, stage_id: Int, khz: Int) {
     expect reply.status() == 403
   } else if not covers(@bands, stage_id, khz) {
     expect reply.text_at("code") == "out_of_band"
-  } else if @claims.any(each => (each.khz - khz).abs() < @spacing) {
+  } else if @claims.any(each => (each.frequency_khz - khz).abs() < @spacing) {
     expect reply.text_at("code") == "too_close"
   } else if not model_is_clean(@carriers() + [khz], @spacing, @margin) {
     expect reply.text_at("code") == "intermodulation"
   } else {
-    @claims.push(ModelClaim { id: reply.int_at("id"), stage_id, engineer_id: engineer.id, khz })
+    @claims.push(ShownClaim {
+      id: reply.int_at("id"),
+      stage_id,
+      engineer_id: engineer.id,
+      frequency_khz: khz,
+    })
   }
 }
 
@@ -159,7 +163,7 @@ fn Model.ask_for_rack(
   stage_id: Int,
   mics: [ModelMic],
   noise: (Int, Int),
-  replaced: [ModelClaim],
+  replaced: [ShownClaim],
 ) {
   listed =
     mics.map(mic => "\{\"low_khz\":{mic.low},\"high_khz\":{mic.high},\"step_khz\":{mic.step}}")
@@ -179,7 +183,9 @@ fn Model.ask_for_rack(
   } else if replaced.any(each => each.stage_id != stage_id) {
     expect reply.status() == 404
   } else {
-    match model_rack(kept.map(each => each.khz), @spacing, @margin, bands, mics, [noise]) {
+    match model_rack(kept.map(each => each.frequency_khz), @spacing, @margin, bands, mics, [
+      noise,
+    ]) {
       :out_of_band(number) => expect_refusal(reply, "out_of_band", number)
       :no_room(number) => expect_refusal(reply, "no_room", number)
       :granted(frequencies) => {
@@ -188,7 +194,7 @@ fn Model.ask_for_rack(
           expect preview.int_at("frequencies_khz.{i}") == khz
           expect reply.int_at("claims.{i}.frequency_khz") == khz
           id = reply.int_at("claims.{i}.id")
-          @claims.push(ModelClaim { id, stage_id, engineer_id: engineer.id, khz })
+          @claims.push(ShownClaim { id, stage_id, engineer_id: engineer.id, frequency_khz: khz })
         }
       }
     }
@@ -199,43 +205,26 @@ fn expect_refusal(reply: Reply, code: Str, number: Int) {
   expect reply.text_at("code") == code and reply.text_at("error").contains("microphone {number}")
 }
 
-fn Model.release(edit self, engineer: Person, held: ModelClaim) {
+fn Model.release(edit self, engineer: Person, held: ShownClaim) {
   may_release = @crew.has((engineer.id, held.stage_id))
   expect engineer.client.delete("/claims/{held.id}").status() == if may_release { 204 } else { 404 }
   if may_release { @claims.retain(each => each != held) }
 }
 
-fn Model.hand_over(edit self, held: ModelClaim, engineer: Person, stage_id: Int) {
+fn Model.hand_over(edit self, held: ShownClaim, engineer: Person, stage_id: Int) {
   body = json.object().put("stage_id", stage_id).put("engineer_id", engineer.id).finish()
   reply = @post(admin(), "/claims/{held.id}/handover", body)
-  handed = ModelClaim { ..held, stage_id, engineer_id: engineer.id }
+  handed = ShownClaim { ..held, stage_id, engineer_id: engineer.id }
   if handed == held {
     expect reply.status() == 200
   } else if not @crew.has((engineer.id, stage_id)) {
     expect reply.text_at("code") == "not_on_crew"
-  } else if not covers(@bands, stage_id, held.khz) {
+  } else if not covers(@bands, stage_id, held.frequency_khz) {
     expect reply.text_at("code") == "out_of_band"
   } else {
     expect reply.status() == 200
     @claims = @claims.map(each => if each == held { handed } else { each })
   }
-}
-
-fn claim_at(reply: Reply, prefix: Str) -> ModelClaim {
-  ModelClaim {
-    id: reply.int_at("{prefix}id"),
-    stage_id: reply.int_at("{prefix}stage_id"),
-    engineer_id: reply.int_at("{prefix}engineer_id"),
-    khz: reply.int_at("{prefix}frequency_khz"),
-  }
-}
-
-fn claims_in(reply: Reply, list: Str) -> List<ModelClaim> {
-  List.filled_by(reply.int_at("{list}.size"), i => claim_at(reply, "{list}.{i}."))
-}
-
-fn claims_seen_by(client: TestClient) -> List<ModelClaim> {
-  claims_in(client.get("/claims"), "items")
 }
 
 test "the desk agrees with plain lists while crews, bands and limits change" (seed: u8) {
@@ -278,10 +267,10 @@ test "the desk agrees with plain lists while crews, bands and limits change" (se
 
     for done in model.done { model.retry(done) }
 
-    active = model.claims.sorted_by(each => each.khz)
-    expect claims_seen_by(admin()) == active
+    active = model.claims.sorted_by(each => each.frequency_khz)
+    expect claims_in(admin().get("/claims")) == active
     for engineer in engineers {
-      expect claims_seen_by(engineer.client)
+      expect claims_in(engineer.client.get("/claims"))
         == active.filter(each => model.crew.has((engineer.id, each.stage_id)))
     }
   })

@@ -2,14 +2,12 @@ import tasks
 import server/db
 import server/scenarios { Reply }
 import server/test_db
-import ./helpers { Desk, add_band, add_engineer, admin, open_stage, put_limits, with_server }
+import ./helpers {
+  Desk, add_band, add_engineer, admin, assign, at_festival, claims_json, frequencies_in, on_air,
+  put_limits,
+}
 
 with scenarios
-
-// Ann works Main, and Bob works Tent.
-fn at_festival(scene: fn(Desk, Desk)) {
-  with_server(() => scene(open_stage("Main", "ann"), open_stage("Tent", "bob")))
-}
 
 // Unlike the server's own types, these can be malformed.
 data SentMic { low_khz: Int, high_khz: Int, step_khz: Int, label: Text? = none }
@@ -50,10 +48,6 @@ fn Desk.request(self, rack: SentRack) -> Reply {
   @client.post("/stages/{@stage_id}/racks", json.encode(rack))
 }
 
-fn frequencies_in(reply: Reply, list: Str) -> List<Int> {
-  List.filled_by(reply.int_at("{list}.size"), i => reply.int_at("{list}.{i}.frequency_khz"))
-}
-
 fn granted(reply: Reply) -> List<Int> {
   expect reply.status() == 201
   frequencies_in(reply, "claims")
@@ -64,17 +58,13 @@ fn refusal(reply: Reply) -> Text {
   "{reply.text_at("code")}: {reply.text_at("error")}"
 }
 
-fn all_claims() -> Text { admin().get("/claims").json_at("items") }
-
-fn on_air() -> List<Int> { frequencies_in(admin().get("/claims"), "items") }
-
 // ## Previews
 
 test "a stage's engineers and the coordinators preview a rack, which saves nothing" {
   at_festival((ann, bob) => {
     expect ann.preview(rack_of(4)).body == `{"frequencies_khz":[470000,470300,470725,471275]}`
     expect previewed(Desk { ..ann, client: admin() }.preview(rack_of(4))) == first_four
-    expect all_claims() == "[]" and bob.outcome(470_000) == "granted"
+    expect claims_json() == "[]" and bob.outcome(470_000) == "granted"
 
     expect Desk { ..bob, stage_id: ann.stage_id }.preview(rack_of(4)).status() == 403
     expect Desk { ..bob, stage_id: 99 }.preview(rack_of(4)).status() == 403
@@ -107,9 +97,9 @@ test "a preview goes by its own stage's bands" {
 test "a preview counts the claims that it replaces as gone, but doesn't release them" {
   at_festival((ann, _) => {
     ids = first_four.map(khz => ann.ask(khz).int_at("id"))
-    before = all_claims()
+    before = claims_json()
     expect previewed(ann.preview(SentRack { mics: [wide], replaces: [ids[1]] })) == [470_300]
-    expect all_claims() == before
+    expect claims_json() == before
   })
 }
 
@@ -119,7 +109,7 @@ test "a rack's claims are ordinary ones, with their labels" {
   at_festival((ann, bob) => {
     reply =
       ann.request(SentRack { mics: [SentMic { ..wide, label: "Lead vocal" }, wide, wide, wide] })
-    expect granted(reply) == first_four and reply.json_at("claims") == all_claims()
+    expect granted(reply) == first_four and reply.json_at("claims") == claims_json()
     expect reply.int_at("claims.3.stage_id") == ann.stage_id
     expect reply.int_at("claims.3.engineer_id") == ann.id
     for i in 1..4 { expect reply.json_at("claims.{i}.label") == "null" }
@@ -140,7 +130,7 @@ test "only a stage's engineers request a rack for it" {
       expect Desk { ..ann, client }.request(rack_of(4)).status() == 403
     }
 
-    expect all_claims() == "[]"
+    expect claims_json() == "[]"
   })
 }
 
@@ -170,7 +160,7 @@ test "a microphone needs a tuning in the stage's bands, and may have others outs
 test "a rack is refused whole if its last microphone doesn't fit" {
   at_festival((ann, _) => {
     expect refusal(ann.request(rack_of(27))) == "no_room: no room was found for microphone 27"
-    expect all_claims() == "[]"
+    expect claims_json() == "[]"
     expect granted(ann.request(rack_of(26)))[25] == 598_025
   })
 }
@@ -180,9 +170,9 @@ test "a rack is refused whole if its last microphone doesn't fit" {
 test "a rack only replaces its own stage's claims, and any other id gets the same 404" {
   at_festival((ann, bob) => {
     (own, others) = (ann.ask(510_000).int_at("id"), bob.ask(500_000).int_at("id"))
-    before = all_claims()
+    before = claims_json()
     if each(false, true) {  // It doesn't help that she works the other stage too.
-      expect admin().put("/stages/{bob.stage_id}/engineers/{ann.id}", "").status() == 204
+      assign(ann.id, bob.stage_id)
     }
 
     for id in [others, 99, -1, Int.max_value()] {
@@ -196,17 +186,17 @@ test "a rack only replaces its own stage's claims, and any other id gets the sam
       }
     }
 
-    expect all_claims() == before
+    expect claims_json() == before
   })
 }
 
 test "a replaced claim is kept if the rack is refused, and released if it's granted" {
   at_festival((ann, _) => {
     replaces: List<Int> = [ann.ask(500_000).int_at("id")]
-    (before, narrow) = (all_claims(), mic(470_000, 471_000, 25))
+    (before, narrow) = (claims_json(), mic(470_000, 471_000, 25))
     expect refusal(ann.request(SentRack { ..rack_of(4, narrow), replaces }))
       == "no_room: no room was found for microphone 4"
-    expect all_claims() == before
+    expect claims_json() == before
 
     expect granted(ann.request(SentRack { ..rack_of(3, narrow), replaces })) == first_four[..3]
     expect on_air() == first_four[..3]
@@ -215,19 +205,14 @@ test "a replaced claim is kept if the rack is refused, and released if it's gran
 
 test "a rack may take the frequency of a colleague's claim that it replaces, under a new id" {
   at_festival((ann, _) => {
-    cy = add_engineer("cy", ann.stage_id)
-    id = Desk { ..ann, client: cy.client }.ask(470_000).int_at("id")
+    id = add_engineer("cy", ann.stage_id).ask(470_000).int_at("id")
     reply = ann.request(SentRack { mics: [wide], replaces: [id] })
     expect granted(reply) == [470_000] and reply.int_at("claims.0.id") != id
-    expect reply.json_at("claims") == all_claims()
+    expect reply.json_at("claims") == claims_json()
   })
 }
 
 // ## Retries
-
-fn Desk.with_key(self) -> Desk {
-  Desk { ..self, client: @client.with_header("idempotency-key", "k") }
-}
 
 test "a changeover's retry gets the first reply, though what it replaced is gone" {
   at_festival((ann, _) => {
@@ -236,9 +221,9 @@ test "a changeover's retry gets the first reply, though what it replaced is gone
     first = ann.with_key().request(rack)
     expect granted(first) == [470_425] and on_air() == [470_000, 470_425, 470_725, 471_275]
 
-    before = all_claims()
+    before = claims_json()
     again = ann.with_key().request(rack)
-    expect again.status() == 201 and again.body == first.body and all_claims() == before
+    expect again.status() == 201 and again.body == first.body and claims_json() == before
 
     expect ann.client.delete("/claims/{first.int_at("claims.0.id")}").status() == 204
     expect ann.with_key().request(rack).status() == 409
@@ -261,7 +246,7 @@ test "a retry gets its rack even if a reply is lost, but not once any of it is r
   at_festival((ann, _) => {
     _ = simulate(only: [:lost_reply], () => ann.with_key().request(rack_of(3)))
     reply = ann.with_key().request(rack_of(3))
-    expect granted(reply) == first_four[..3] and reply.json_at("claims") == all_claims()
+    expect granted(reply) == first_four[..3] and reply.json_at("claims") == claims_json()
 
     expect admin().delete("/claims/{reply.int_at("claims.{released}.id")}").status() == 204
     expect ann.with_key().request(rack_of(3)).status() == 409 and on_air().size == 2
@@ -319,7 +304,7 @@ test "of a rack and its band's withdrawal, just one succeeds" {
 test "of two racks at once that replace the same claim, just one is granted" {
   set_time_limit(120s)
   at_festival((ann, _) => {
-    cy = Desk { ..ann, client: add_engineer("cy", ann.stage_id).client }
+    cy = add_engineer("cy", ann.stage_id)
     rack = SentRack { ..rack_of(2), replaces: [ann.ask(500_000).int_at("id")] }
     statuses = simulate(only: [], () => tasks.map([ann, cy], desk => desk.request(rack).status()))
     expect statuses.sorted() == [201, 404] and on_air() == first_four[..2]
@@ -332,7 +317,7 @@ test "nobody sees part of a changeover, even if it's cut short" {
     rack = SentRack { ..rack_of(4), replaces: [ann.ask(500_000).int_at("id")] }
     (reply, look) = simulate(() => tasks.all(() => ann.request(rack), () => admin().get("/claims")))
     wholes: List<List<Int>> = [[500_000], first_four]
-    if look.end is :status(200) { expect wholes.has(frequencies_in(look, "items")) }
+    if look.end is :status(200) { expect wholes.has(frequencies_in(look)) }
     expect wholes.has(on_air())
     if reply.end is :status(201) { expect on_air() == first_four }
   })

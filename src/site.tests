@@ -1,4 +1,3 @@
-import json
 import tasks
 import server/db { Schema }
 import server/scenarios { Reply, wait }
@@ -6,8 +5,8 @@ import server/test_db
 import ./database
 import ./main as server
 import ./helpers {
-  admin_setting, Desk, add_band, add_desk, add_engineer, add_person, admin, hold_turn, put_limits,
-  stall, with_server,
+  Desk, add_band, add_desk, add_engineer, add_person, admin, admin_setting, hold_turn, put_limits,
+  send_handover, stall, with_server,
 }
 
 with scenarios
@@ -81,16 +80,15 @@ fn number_writes() {
 type Write = claim | rack | release | handover | limits | withdrawal
 
 // Any of these is valid on a desk that has one claim, whatever the other desks do.
-fn Write.send(self, desk: Desk, held: Reply, spare_band: Int, relief: Int) -> Reply {
+fn Write.send(self, desk: Desk, held: Reply, spare_band: Int, relief: Desk) -> Reply {
   (stage, id) = ("/stages/{desk.stage_id}", held.int_at("id"))
   khz = held.int_at("frequency_khz") + 1000 * 3.pow(desk.stage_id)
   mic = "\{\"low_khz\":{khz},\"high_khz\":{khz},\"step_khz\":1}"
-  to = json.object().put("stage_id", desk.stage_id).put("engineer_id", relief).finish()
   match self {
     :claim => desk.ask(khz)
     :rack => desk.client.post("{stage}/racks", "\{\"mics\":[{mic}],\"replaces\":[{id}]}")
     :release => desk.client.delete("/claims/{id}")
-    :handover => admin().post("/claims/{id}/handover", to)
+    :handover => send_handover(id, relief)
     :limits => put_limits(300 + desk.stage_id, 100)
     :withdrawal => admin().delete("{stage}/bands/{spare_band}")
   }
@@ -103,7 +101,7 @@ test "of any valid writes that overlap, each succeeds at its first try" (kinds: 
     desks = [add_desk("ann"), add_desk("bo"), add_desk("cy")]
     held = [desks[0].ask(470_000), desks[1].ask(510_000), desks[2].ask(600_000)]
     bands = desks.map(desk => add_band(desk.stage_id, 1, 2).int_at("id"))
-    reliefs = desks.map(desk => add_engineer("relief", desk.stage_id).id)
+    reliefs = desks.map(desk => add_engineer("relief", desk.stage_id))
     number_writes()
 
     (_, statuses) = tasks.all(
