@@ -1,6 +1,9 @@
 import server/access_test { Customer }
 import server/scenarios
-import ./helpers { Desk, add_band, add_desk, add_engineer, admin, put_limits, with_server }
+import ./helpers {
+  Desk, SentMic, SentRack, add_band, add_desk, add_engineer, admin, claims_in, mic, put_limits,
+  rack_of, range, with_server,
+}
 
 with scenarios
 
@@ -18,17 +21,13 @@ fn claim_two_frequencies(desk: Desk) {
 // band of its own, and is released, to leave room for their claims.
 fn try_a_rack(desk: Desk, name: Str) {
   expect add_band(desk.stage_id, 2_000_000, 100_000_000).status() == 201
-  mic =
-    "\{\"low_khz\":2000000,\"high_khz\":100000000,\"step_khz\":5000,\"label\":\"{name}'s vocal\"}"
-  noise = `{"low_khz":1,"high_khz":2}`
-  path = "/stages/{desk.stage_id}/racks"
-  first = desk.client.post(path, "\{\"mics\":[{mic},{mic}]}")
-  held = "{first.int_at("claims.0.id")},{first.int_at("claims.1.id")}"
-  body = "\{\"mics\":[{mic},{mic}],\"avoid\":[{noise},{noise}],\"replaces\":[{held}]}"
-  expect desk.client.post("{path}/preview", body).status() == 200
-  second = desk.client.post(path, body)
+  mics = rack_of(2, SentMic { ..mic(2_000_000, 100_000_000, 5000), label: "{name}'s vocal" })
+  held = claims_in(desk.ask_for_rack(mics), "claims").map(each => each.id)
+  changeover = SentRack { ..mics, avoid: List.filled(2, range(1, 2)), replaces: held }
+  expect desk.preview(changeover).status() == 200
+  second = desk.ask_for_rack(changeover)
   for i in 0..2 {
-    expect desk.client.delete("/claims/{second.int_at("claims.{i}.id")}").status() == 204
+    expect desk.release(second.int_at("claims.{i}.id")).status() == 204
   }
 }
 

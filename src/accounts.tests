@@ -1,7 +1,7 @@
 import tasks
 import server/scenarios { anonymous, wait }
 import server/test_db
-import ./helpers { add_band, add_desk, add_person, admin, with_server, with_token }
+import ./helpers { SentRack, add_band, add_desk, add_person, admin, mic, with_server, with_token }
 
 with scenarios
 
@@ -87,7 +87,7 @@ const writes: List<(Role, Text, Text, Text)> = [
     :engineer,
     "POST",
     "/stages/1/racks",
-    `{"mics":[{"low_khz":510000,"high_khz":510000,"step_khz":1}],"replaces":[1]}`,
+    json.encode(SentRack { mics: [mic(510_000, 510_000, 1)], replaces: [1] }),
   ),
 ]
 

@@ -4,8 +4,9 @@ import tasks
 import server/scenarios { Reply, TestClient, anonymous, kill, set_peer, start, wait }
 import server/two_worlds
 import ./helpers {
-  Desk, add_band, add_desk, add_engineer, add_person, admin, assign, at_festival, frequencies_in,
-  hold_turn, on_air, put_limits, stall, stall_writes, unassign, with_server,
+  Desk, SentRack, SiteWrite, add_band, add_desk, add_engineer, add_person, admin, assign,
+  at_festival, frequencies_in, hold_turn, mic, on_air, put_limits, rack_of, stall, stall_writes,
+  unassign, with_server,
 }
 
 with scenarios
@@ -244,11 +245,12 @@ test "an engineer can't tell which of two other stages is in their way" {
     expect bo.outcome(501_000) == "intermodulation" and bo.outcome(504_000) == "intermodulation"
     expect bo.client.delete("/claims/2").status() == 404
 
-    mics = `"mics":[{"low_khz":500000,"high_khz":501000,"step_khz":1000}]`
-    for path in ["/stages/{bo.stage_id}/racks", "/stages/{bo.stage_id}/racks/preview"] {
-      expect bo.client.post(path, "\{{mics}}").text_at("code") == "no_room"
-      expect bo.client.post(path, "\{{mics},\"replaces\":[2]}").status() == 404
-    }
+    rack = rack_of(1, mic(500_000, 501_000, 1000))
+    replacing = SentRack { ..rack, replaces: [2] }
+    expect bo.ask_for_rack(rack).text_at("code") == "no_room"
+    expect bo.ask_for_rack(replacing).status() == 404
+    expect bo.preview(rack).text_at("code") == "no_room"
+    expect bo.preview(replacing).status() == 404
   })
 }
 
@@ -315,19 +317,12 @@ test "while the database is down, a claim gets 503 and not a refusal, and afterw
 // ## Races with an engineer's removal, or the end of a token
 
 // Ann has claim 1, and adds another, exchanges it for a rack of two, or releases it.
-type Act = claim | rack | release
+const new_claim: SiteWrite = :claim(510_000)
 
-fn Act.send(self, ann: Desk) -> Int {
-  match self {
-    :claim => ann.ask(510_000).status()
-    :rack => {
-      mic = `{"low_khz":510000,"high_khz":511000,"step_khz":500}`
-      ann.client.post("/stages/{ann.stage_id}/racks", "\{\"mics\":[{mic},{mic}],\"replaces\":[1]}")
-        .status()
-    }
-    :release => ann.client.delete("/claims/1").status()
-  }
-}
+const changeover: SiteWrite =
+  :rack(SentRack { ..rack_of(2, mic(510_000, 511_000, 500)), replaces: [1] })
+
+const own_release: SiteWrite = :release(1)
 
 // Returns how many claims the coordinator sees as soon as Ann is gone.
 fn remove_and_look(ann: Desk) -> Int {
@@ -336,10 +331,11 @@ fn remove_and_look(ann: Desk) -> Int {
 }
 
 // Either Ann came first and the coordinator saw it, or she was refused. Nothing changes later.
-fn expect_in_order(act: Act, status: Int, seen: Int) {
-  match act {
-    :claim | :rack => expect (status, seen) is (201, 2) | (403, 1)
-    :release => expect (status, seen) is (204, 0) | (404, 1)
+fn expect_in_order(write: SiteWrite, status: Int, seen: Int) {
+  if write is :release(_) {
+    expect (status, seen) is (204, 0) | (404, 1)
+  } else {
+    expect (status, seen) is (201, 2) | (403, 1)
   }
 
   expect on_air().size == seen
@@ -347,18 +343,18 @@ fn expect_in_order(act: Act, status: Int, seen: Int) {
 
 test "a claim, rack or release that races the engineer's removal comes before it, or is refused" {
   set_time_limit(120s)
-  act = each(Act.all)
+  write = each(new_claim, changeover, own_release)
   with_server(() => {
     ann = add_desk("ann")
     expect ann.outcome(500_000) == "granted"
     (status, seen) =
-      simulate(only: [], () => tasks.all(() => act.send(ann), () => remove_and_look(ann)))
-    expect_in_order(act, status, seen)
+      simulate(only: [], () => tasks.all(() => ann.send(write), () => remove_and_look(ann)))
+    expect_in_order(write, status, seen)
   })
 }
 
 test "a claim, rack or release that's held up doesn't land after the engineer's removal is answered" {
-  act = each(Act.all)
+  write = each(new_claim, changeover, own_release)
   with_server(() => {
     ann = add_desk("ann")
     expect ann.outcome(500_000) == "granted"
@@ -366,7 +362,7 @@ test "a claim, rack or release that's held up doesn't land after the engineer's 
       stall_writes,
       () => {
         wait(200ms)
-        act.send(ann)
+        ann.send(write)
       },
       () => {
         wait(400ms)
@@ -374,7 +370,7 @@ test "a claim, rack or release that's held up doesn't land after the engineer's 
       },
     )
 
-    expect_in_order(act, status, seen)
+    expect_in_order(write, status, seen)
   })
 }
 
@@ -391,7 +387,7 @@ test "a release doesn't land after the removal of an engineer who joined while i
       },
       () => {
         wait(200ms)
-        Act.release.send(cy)
+        cy.send(own_release)
       },
       () => {
         wait(400ms)
@@ -401,16 +397,16 @@ test "a release doesn't land after the removal of an engineer who joined while i
       },
     )
 
-    expect_in_order(:release, status, seen)
+    expect_in_order(own_release, status, seen)
   })
 }
 
 test "a claim, rack or release that's held up doesn't land after its token's revocation is answered" {
-  (act, role, expected) = each(
-    (Act.claim, "engineer", (201, 2)),
-    (Act.rack, "engineer", (201, 2)),
-    (Act.release, "engineer", (204, 0)),
-    (Act.release, "coordinator", (204, 0)),
+  (write, role, expected) = each(
+    (new_claim, "engineer", (201, 2)),
+    (changeover, "engineer", (201, 2)),
+    (own_release, "engineer", (204, 0)),
+    (own_release, "coordinator", (204, 0)),
   )
   with_server(() => {
     ann = add_desk("ann")
@@ -421,7 +417,7 @@ test "a claim, rack or release that's held up doesn't land after its token's rev
       stall_writes,
       () => {
         wait(200ms)
-        act.send(cy)
+        cy.send(write)
       },
       () => {
         wait(400ms)

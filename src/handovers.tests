@@ -1,8 +1,9 @@
 import tasks
 import server/scenarios { Reply, TestClient, wait }
 import ./helpers {
-  Desk, add_band, add_desk, add_engineer, add_person, add_stage, admin, assign, at_festival,
-  claims_json, on_air, send_handover, stall, stall_writes, unassign, with_key,
+  Desk, SentRack, SiteWrite, add_band, add_desk, add_engineer, add_person, add_stage, admin, assign,
+  at_festival, claims_json, granted, mic, on_air, rack_of, send_handover, stall, stall_writes,
+  unassign, with_key,
 }
 
 with scenarios
@@ -41,9 +42,8 @@ fn blockers_of(khz: Int) -> List<Text> {
   })
 }
 
-fn Desk.replace(self, id: Int, route: Str = "racks") -> Reply {
-  mic = `{"low_khz":500000,"high_khz":501000,"step_khz":25}`
-  @client.post("/stages/{@stage_id}/{route}", "\{\"mics\":[{mic}],\"replaces\":[{id}]}")
+fn replacing(id: Int) -> SentRack {
+  SentRack { mics: [mic(500_000, 501_000, 25)], replaces: [id] }
 }
 
 // ## Handovers
@@ -69,8 +69,8 @@ test "after a handover, the new stage's engineers release the claim, and the old
   with_guest((guest, ann, bob, cat) => {
     expect guest.hand_to(bob).status() == 200
     expect ann.release(guest.id).status() == 404
-    for route in ["racks", "racks/preview"] { expect ann.replace(guest.id, route).status() == 404 }
-
+    expect ann.ask_for_rack(replacing(guest.id)).status() == 404
+    expect ann.preview(replacing(guest.id)).status() == 404
     expect ann.outcome(500_000) == "too_close"
     expect cat.release(guest.id).status() == 204
   })
@@ -79,7 +79,7 @@ test "after a handover, the new stage's engineers release the claim, and the old
 test "after a handover, a rack of the new stage replaces the claim" {
   with_guest((guest, _, bob, _) => {
     expect guest.hand_to(bob).status() == 200
-    rack = bob.replace(guest.id)
+    rack = bob.ask_for_rack(replacing(guest.id))
     expect rack.int_at("claims.0.frequency_khz") == 500_000
       and rack.int_at("claims.0.id") != guest.id
     expect claims_json() == rack.json_at("claims")
@@ -118,8 +118,8 @@ test "an engineer who works both stages may keep the claim, but only replaces it
     ann_at_tent = Desk { ..ann, stage_id: bob.stage_id }
     assign(ann.id, bob.stage_id)
     expect guest.hand_to(ann_at_tent).status() == 200 and guest.is_held_by(ann_at_tent)
-    expect ann.replace(guest.id).status() == 404
-    expect ann_at_tent.replace(guest.id).status() == 201
+    expect ann.ask_for_rack(replacing(guest.id)).status() == 404
+    expect ann_at_tent.ask_for_rack(replacing(guest.id)).status() == 201
   })
 }
 
@@ -254,15 +254,12 @@ test "once a claim is handed over, its retry is answered as if it had been relea
 
 test "a rack's retry gets 409 once any of its claims is handed over, and other retries don't" {
   at_festival((ann, bob) => {
-    mic = `{"low_khz":470000,"high_khz":608000,"step_khz":25}`
-    (path, body) = ("/stages/{ann.stage_id}/racks", "\{\"mics\":[{mic},{mic}]}")
-    rack = with_key(ann.client, "rack").post(path, body)
-    expect rack.int_at("claims.0.frequency_khz") == 470_000
-      and rack.int_at("claims.1.frequency_khz") == 470_300
+    rack = ann.with_key("rack").ask_for_rack(rack_of(2))
+    expect granted(rack) == [470_000, 470_300]
     single = ann.with_key("single").ask(500_000)
 
     handed = send_handover(rack.int_at("claims.1.id"), bob)
-    expect_already_done(with_key(ann.client, "rack").post(path, body))
+    expect_already_done(ann.with_key("rack").ask_for_rack(rack_of(2)))
     again = ann.with_key("single").ask(500_000)
     expect again.status() == 201 and again.body == single.body
     expect claims_json() == "[{rack.json_at("claims.0")},{handed.body},{single.body}]"
@@ -271,22 +268,13 @@ test "a rack's retry gets 409 once any of its claims is handed over, and other r
 
 // ## Races
 
-// The ways in which an engineer can end a claim.
-type Ending = release | rack
-
-fn Ending.send(self, desk: Desk, id: Int) -> Int {
-  match self {
-    :release => desk.release(id).status()
-    :rack => desk.replace(id).status()
-  }
-}
-
 test "of a handover and the old stage's release or rack at once, just one succeeds" {
   set_time_limit(120s)
-  (ending, ended, claims_left) = each((Ending.release, 204, 0), (Ending.rack, 201, 1))
   with_guest((guest, ann, bob, _) => {
+    (ending, ended, claims_left) =
+      each((SiteWrite.release(guest.id), 204, 0), (SiteWrite.rack(replacing(guest.id)), 201, 1))
     statuses = simulate(only: [], () => {
-      tasks.all(() => ending.send(ann, guest.id), () => guest.hand_to(bob).status())
+      tasks.all(() => ann.send(ending), () => guest.hand_to(bob).status())
     })
 
     if statuses == (404, 200) {
@@ -304,13 +292,13 @@ fn stall_engineer(desk: Desk) {
 }
 
 test "a release or rack that began before a handover was answered doesn't land after it" {
-  ending = each(Ending.all)
   with_guest((guest, ann, bob, _) => {
+    ending: SiteWrite = each(:release(guest.id), :rack(replacing(guest.id)))
     (_, (status, ended_at), handed_at) = tasks.all(
       () => stall_engineer(ann),
       () => {
         wait(200ms)
-        (ending.send(ann, guest.id), Clock.now())
+        (ann.send(ending), Clock.now())
       },
       () => {
         wait(400ms)

@@ -110,6 +110,67 @@ pub fn Desk.outcome(self, frequency_khz: Int) -> Text {
 
 pub fn Desk.release(self, id: Int) -> Reply { @client.delete("/claims/{id}") }
 
+// ## Racks
+
+// Unlike the server's own types, these can be malformed.
+pub data SentMic { low_khz: Int, high_khz: Int, step_khz: Int, label: Text? = none }
+pub data SentRange { low_khz: Int, high_khz: Int }
+
+pub data SentRack is Json {
+  mics: List<SentMic>,
+  avoid: List<SentRange>? = none,
+  replaces: List<Int>? = none,
+}
+
+pub fn mic(low_khz: Int, high_khz: Int, step_khz: Int) -> SentMic {
+  SentMic { low_khz, high_khz, step_khz }
+}
+
+pub fn range(low_khz: Int, high_khz: Int) -> SentRange { SentRange { low_khz, high_khz } }
+
+pub const wide: SentMic = mic(470_000, 608_000, 25)
+
+pub fn rack_of(count: Size, each_mic: SentMic = wide) -> SentRack {
+  SentRack { mics: List.filled(count, each_mic) }
+}
+
+pub fn Desk.preview(self, rack: SentRack) -> Reply {
+  @client.post("/stages/{@stage_id}/racks/preview", json.encode(rack))
+}
+
+pub fn Desk.ask_for_rack(self, rack: SentRack) -> Reply {
+  @client.post("/stages/{@stage_id}/racks", json.encode(rack))
+}
+
+pub fn granted(reply: Reply) -> List<Int> {
+  expect reply.status() == 201
+  frequencies_in(reply, "claims")
+}
+
+// ## Any write to the site
+
+pub type SiteWrite =
+  | claim(khz: Int)
+  | rack(SentRack)
+  | release(id: Int)
+  | handover(id: Int, to: Desk)
+  | limits(spacing_khz: Int, margin_khz: Int)
+  | withdrawal(band_id: Int)
+
+// Returns the reply's status. The admin sends a write that needs a coordinator.
+pub fn Desk.send(self, write: SiteWrite) -> Int {
+  reply = match write {
+    :claim(khz) => @ask(khz)
+    :rack(rack) => @ask_for_rack(rack)
+    :release(id) => @release(id)
+    :handover(id, to) => send_handover(id, to)
+    :limits(spacing_khz, margin_khz) => put_limits(spacing_khz, margin_khz)
+    :withdrawal(band_id) => admin().delete("/stages/{@stage_id}/bands/{band_id}")
+  }
+
+  reply.status()
+}
+
 // ## Lists of claims
 
 pub data ShownClaim is Json { id: Int, stage_id: Int, engineer_id: Int, frequency_khz: Int }

@@ -5,8 +5,8 @@ import server/db { Schema }
 import server/scenarios { Reply, TestClient, run_command }
 import server/test_db
 import ./helpers {
-  Person, ShownClaim, add_band, add_person, add_stage, admin, admin_setting, assign, claims_in,
-  on_air, put_limits, unassign, with_key, with_server,
+  Person, SentRack, ShownClaim, add_band, add_person, add_stage, admin, admin_setting, assign,
+  claims_in, mic, on_air, put_limits, range, unassign, with_key, with_server,
 }
 import ./model { ModelMic, model_is_clean, model_rack }
 
@@ -165,13 +165,14 @@ fn Model.ask_for_rack(
   noise: (Int, Int),
   replaced: [ShownClaim],
 ) {
-  listed =
-    mics.map(mic => "\{\"low_khz\":{mic.low},\"high_khz\":{mic.high},\"step_khz\":{mic.step}}")
-  avoid = "\{\"low_khz\":{noise.0},\"high_khz\":{noise.1}}"
-  ids = replaced.map(each => each.id)
-  body = "\{\"mics\":[{listed.join(",")}],\"avoid\":[{avoid}],\"replaces\":{ids}}"
-  preview = engineer.client.post("/stages/{stage_id}/racks/preview", body)
-  reply = @post(engineer.client, "/stages/{stage_id}/racks", body)
+  rack = SentRack {
+    mics: mics.map(each => mic(each.low, each.high, each.step)),
+    avoid: [range(noise.0, noise.1)],
+    replaces: replaced.map(each => each.id),
+  }
+
+  preview = engineer.at(stage_id).preview(rack)
+  reply = @post(engineer.client, "/stages/{stage_id}/racks", json.encode(rack))
   if reply.status() != 201 {
     expect (preview.status(), preview.body) == (reply.status(), reply.body)
   }

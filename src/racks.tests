@@ -3,54 +3,19 @@ import server/db
 import server/scenarios { Reply }
 import server/test_db
 import ./helpers {
-  Desk, add_band, add_engineer, admin, assign, at_festival, claims_json, frequencies_in, on_air,
-  put_limits,
+  Desk, SentMic, SentRack, add_band, add_engineer, admin, assign, at_festival, claims_json,
+  frequencies_in, granted, mic, on_air, put_limits, rack_of, range, wide,
 }
 
 with scenarios
-
-// Unlike the server's own types, these can be malformed.
-data SentMic { low_khz: Int, high_khz: Int, step_khz: Int, label: Text? = none }
-data SentRange { low_khz: Int, high_khz: Int }
-
-data SentRack is Json {
-  mics: List<SentMic>,
-  avoid: List<SentRange>? = none,
-  replaces: List<Int>? = none,
-}
-
-fn mic(low_khz: Int, high_khz: Int, step_khz: Int) -> SentMic {
-  SentMic { low_khz, high_khz, step_khz }
-}
-
-fn range(low_khz: Int, high_khz: Int) -> SentRange { SentRange { low_khz, high_khz } }
-
-const wide: SentMic = mic(470_000, 608_000, 25)
-
-fn rack_of(count: Size, each_mic: SentMic = wide) -> SentRack {
-  SentRack { mics: List.filled(count, each_mic) }
-}
 
 // What a rack of four wide microphones gets on an empty site, and what the next one gets.
 const first_four: List<Int> = [470_000, 470_300, 470_725, 471_275]
 const next_four: List<Int> = [472_125, 473_225, 474_750, 477_000]
 
-fn Desk.preview(self, rack: SentRack) -> Reply {
-  @client.post("/stages/{@stage_id}/racks/preview", json.encode(rack))
-}
-
 fn previewed(reply: Reply) -> List<Int> {
   expect reply.status() == 200
   List.filled_by(reply.int_at("frequencies_khz.size"), i => reply.int_at("frequencies_khz.{i}"))
-}
-
-fn Desk.request(self, rack: SentRack) -> Reply {
-  @client.post("/stages/{@stage_id}/racks", json.encode(rack))
-}
-
-fn granted(reply: Reply) -> List<Int> {
-  expect reply.status() == 201
-  frequencies_in(reply, "claims")
 }
 
 fn refusal(reply: Reply) -> Text {
@@ -107,8 +72,10 @@ test "a preview counts the claims that it replaces as gone, but doesn't release 
 
 test "a rack's claims are ordinary ones, with their labels" {
   at_festival((ann, bob) => {
-    reply =
-      ann.request(SentRack { mics: [SentMic { ..wide, label: "Lead vocal" }, wide, wide, wide] })
+    reply = ann.ask_for_rack(SentRack {
+      mics: [SentMic { ..wide, label: "Lead vocal" }, wide, wide, wide],
+    })
+
     expect granted(reply) == first_four and reply.json_at("claims") == claims_json()
     expect reply.int_at("claims.3.stage_id") == ann.stage_id
     expect reply.int_at("claims.3.engineer_id") == ann.id
@@ -118,7 +85,7 @@ test "a rack's claims are ordinary ones, with their labels" {
     expect blockers.int_at("blockers.0.frequency_khz") == 470_000
     expect blockers.text_at("blockers.0.label") == "Lead vocal"
 
-    expect granted(bob.request(rack_of(4))) == next_four
+    expect granted(bob.ask_for_rack(rack_of(4))) == next_four
     expect ann.client.delete("/claims/{reply.int_at("claims.0.id")}").status() == 204
     expect on_air() == first_four[1..] + next_four
   })
@@ -127,7 +94,7 @@ test "a rack's claims are ordinary ones, with their labels" {
 test "only a stage's engineers request a rack for it" {
   at_festival((ann, bob) => {
     for client in [bob.client, admin()] {
-      expect Desk { ..ann, client }.request(rack_of(4)).status() == 403
+      expect Desk { ..ann, client }.ask_for_rack(rack_of(4)).status() == 403
     }
 
     expect claims_json() == "[]"
@@ -137,7 +104,7 @@ test "only a stage's engineers request a rack for it" {
 test "a rack's claims and labels are in the order listed, whichever was placed first" {
   at_festival((ann, _) => {
     labels = ["NULL", `{"a\b",é}`]  // Each means something in an array of Postgres's.
-    reply = ann.request(SentRack {
+    reply = ann.ask_for_rack(SentRack {
       mics: [
         SentMic { ..wide, label: labels[0] },
         SentMic { ..mic(470_100, 470_100, 25), label: labels[1] },
@@ -151,17 +118,17 @@ test "a rack's claims and labels are in the order listed, whichever was placed f
 
 test "a microphone needs a tuning in the stage's bands, and may have others outside them" {
   at_festival((ann, _) => {
-    expect refusal(ann.request(rack_of(1, mic(460_000, 469_999, 25))))
+    expect refusal(ann.ask_for_rack(rack_of(1, mic(460_000, 469_999, 25))))
       == "out_of_band: microphone 1 can't tune to a band approved for this stage"
-    expect granted(ann.request(rack_of(2, mic(469_990, 471_000, 125)))) == [470_115, 470_490]
+    expect granted(ann.ask_for_rack(rack_of(2, mic(469_990, 471_000, 125)))) == [470_115, 470_490]
   })
 }
 
 test "a rack is refused whole if its last microphone doesn't fit" {
   at_festival((ann, _) => {
-    expect refusal(ann.request(rack_of(27))) == "no_room: no room was found for microphone 27"
+    expect refusal(ann.ask_for_rack(rack_of(27))) == "no_room: no room was found for microphone 27"
     expect claims_json() == "[]"
-    expect granted(ann.request(rack_of(26)))[25] == 598_025
+    expect granted(ann.ask_for_rack(rack_of(26)))[25] == 598_025
   })
 }
 
@@ -178,7 +145,7 @@ test "a rack only replaces its own stage's claims, and any other id gets the sam
     for id in [others, 99, -1, Int.max_value()] {
       rack = SentRack { mics: [wide], replaces: [own, id] }
       for reply in [
-        ann.request(rack),
+        ann.ask_for_rack(rack),
         ann.preview(rack),
         Desk { ..ann, client: admin() }.preview(rack),
       ] {
@@ -194,11 +161,11 @@ test "a replaced claim is kept if the rack is refused, and released if it's gran
   at_festival((ann, _) => {
     replaces: List<Int> = [ann.ask(500_000).int_at("id")]
     (before, narrow) = (claims_json(), mic(470_000, 471_000, 25))
-    expect refusal(ann.request(SentRack { ..rack_of(4, narrow), replaces }))
+    expect refusal(ann.ask_for_rack(SentRack { ..rack_of(4, narrow), replaces }))
       == "no_room: no room was found for microphone 4"
     expect claims_json() == before
 
-    expect granted(ann.request(SentRack { ..rack_of(3, narrow), replaces })) == first_four[..3]
+    expect granted(ann.ask_for_rack(SentRack { ..rack_of(3, narrow), replaces })) == first_four[..3]
     expect on_air() == first_four[..3]
   })
 }
@@ -206,7 +173,7 @@ test "a replaced claim is kept if the rack is refused, and released if it's gran
 test "a rack may take the frequency of a colleague's claim that it replaces, under a new id" {
   at_festival((ann, _) => {
     id = add_engineer("cy", ann.stage_id).ask(470_000).int_at("id")
-    reply = ann.request(SentRack { mics: [wide], replaces: [id] })
+    reply = ann.ask_for_rack(SentRack { mics: [wide], replaces: [id] })
     expect granted(reply) == [470_000] and reply.int_at("claims.0.id") != id
     expect reply.json_at("claims") == claims_json()
   })
@@ -216,17 +183,17 @@ test "a rack may take the frequency of a colleague's claim that it replaces, und
 
 test "a changeover's retry gets the first reply, though what it replaced is gone" {
   at_festival((ann, _) => {
-    replaces: List<Int> = [ann.request(rack_of(4)).int_at("claims.1.id")]
+    replaces: List<Int> = [ann.ask_for_rack(rack_of(4)).int_at("claims.1.id")]
     rack = SentRack { mics: [wide], avoid: [range(470_000, 470_300)], replaces }
-    first = ann.with_key().request(rack)
+    first = ann.with_key().ask_for_rack(rack)
     expect granted(first) == [470_425] and on_air() == [470_000, 470_425, 470_725, 471_275]
 
     before = claims_json()
-    again = ann.with_key().request(rack)
+    again = ann.with_key().ask_for_rack(rack)
     expect again.status() == 201 and again.body == first.body and claims_json() == before
 
     expect ann.client.delete("/claims/{first.int_at("claims.0.id")}").status() == 204
-    expect ann.with_key().request(rack).status() == 409
+    expect ann.with_key().ask_for_rack(rack).status() == 409
   })
 }
 
@@ -234,8 +201,8 @@ test "a retry gets the first reply for 32 microphones with the longest labels" {
   at_festival((ann, _) => {
     expect put_limits(1, 0).status() == 200
     rack = rack_of(32, SentMic { ..wide, label: "🎤".repeat(100) })
-    first = ann.with_key().request(rack)
-    expect granted(first).size == 32 and ann.with_key().request(rack).body == first.body
+    first = ann.with_key().ask_for_rack(rack)
+    expect granted(first).size == 32 and ann.with_key().ask_for_rack(rack).body == first.body
     expect on_air() == granted(first)
   })
 }
@@ -244,12 +211,12 @@ test "a retry gets its rack even if a reply is lost, but not once any of it is r
   set_time_limit(120s)
   released = each(0, 2)
   at_festival((ann, _) => {
-    _ = simulate(only: [:lost_reply], () => ann.with_key().request(rack_of(3)))
-    reply = ann.with_key().request(rack_of(3))
+    _ = simulate(only: [:lost_reply], () => ann.with_key().ask_for_rack(rack_of(3)))
+    reply = ann.with_key().ask_for_rack(rack_of(3))
     expect granted(reply) == first_four[..3] and reply.json_at("claims") == claims_json()
 
     expect admin().delete("/claims/{reply.int_at("claims.{released}.id")}").status() == 204
-    expect ann.with_key().request(rack_of(3)).status() == 409 and on_air().size == 2
+    expect ann.with_key().ask_for_rack(rack_of(3)).status() == 409 and on_air().size == 2
   })
 }
 
@@ -258,8 +225,10 @@ test "a retry gets its rack even if a reply is lost, but not once any of it is r
 test "two racks at once are both granted, as if they took turns" {
   set_time_limit(120s)
   at_festival((ann, bob) => {
-    racks =
-      simulate(only: [], () => tasks.map([ann, bob], desk => granted(desk.request(rack_of(4)))))
+    racks = simulate(
+      only: [],
+      () => tasks.map([ann, bob], desk => granted(desk.ask_for_rack(rack_of(4)))),
+    )
     expect racks.sorted() == [first_four, next_four] and on_air() == first_four + next_four
   })
 }
@@ -268,7 +237,7 @@ test "a rack and a claim at once are answered as if they took turns" {
   set_time_limit(120s)
   at_festival((ann, bob) => {
     (rack, single) = simulate(only: [], () => {
-      tasks.all(() => granted(ann.request(rack_of(2))), () => bob.outcome(470_000))
+      tasks.all(() => granted(ann.ask_for_rack(rack_of(2))), () => bob.outcome(470_000))
     })
 
     expect (rack, single) is ([470_000, 470_300], "too_close") | ([470_300, 470_725], "granted")
@@ -279,7 +248,7 @@ test "a rack that races tighter limits either keeps to them or has them refused"
   set_time_limit(120s)
   at_festival((ann, _) => {
     outcome = simulate(only: [], () => {
-      tasks.all(() => granted(ann.request(rack_of(2))), () => put_limits(500, 100).status())
+      tasks.all(() => granted(ann.ask_for_rack(rack_of(2))), () => put_limits(500, 100).status())
     })
 
     expect outcome is ([470_000, 470_300], 409) | ([470_000, 470_500], 200)
@@ -291,7 +260,7 @@ test "of a rack and its band's withdrawal, just one succeeds" {
   at_festival((ann, _) => {
     (rack, withdrawal) = simulate(only: [], () => {
       tasks.all(
-        () => ann.request(rack_of(2)),
+        () => ann.ask_for_rack(rack_of(2)),
         () => admin().delete("/stages/{ann.stage_id}/bands/1"),
       )
     })
@@ -306,7 +275,8 @@ test "of two racks at once that replace the same claim, just one is granted" {
   at_festival((ann, _) => {
     cy = add_engineer("cy", ann.stage_id)
     rack = SentRack { ..rack_of(2), replaces: [ann.ask(500_000).int_at("id")] }
-    statuses = simulate(only: [], () => tasks.map([ann, cy], desk => desk.request(rack).status()))
+    statuses =
+      simulate(only: [], () => tasks.map([ann, cy], desk => desk.ask_for_rack(rack).status()))
     expect statuses.sorted() == [201, 404] and on_air() == first_four[..2]
   })
 }
@@ -315,7 +285,8 @@ test "nobody sees part of a changeover, even if it's cut short" {
   set_time_limit(120s)
   at_festival((ann, _) => {
     rack = SentRack { ..rack_of(4), replaces: [ann.ask(500_000).int_at("id")] }
-    (reply, look) = simulate(() => tasks.all(() => ann.request(rack), () => admin().get("/claims")))
+    (reply, look) =
+      simulate(() => tasks.all(() => ann.ask_for_rack(rack), () => admin().get("/claims")))
     wholes: List<List<Int>> = [[500_000], first_four]
     if look.end is :status(200) { expect wholes.has(frequencies_in(look)) }
     expect wholes.has(on_air())
@@ -340,7 +311,7 @@ fn make_first_tries_conflict() {
 test "a rack that loses to other writes twenty times still gets its turn" {
   at_festival((ann, _) => {
     make_first_tries_conflict()
-    expect granted(ann.request(rack_of(4))) == first_four and on_air() == first_four
+    expect granted(ann.ask_for_rack(rack_of(4))) == first_four and on_air() == first_four
   })
 }
 
@@ -367,7 +338,7 @@ const malformed: List<SentRack> = [
 test "a malformed rack gets 400" {
   at_festival((ann, _) => {
     for rack in malformed {
-      expect ann.preview(rack).status() == 400 and ann.request(rack).status() == 400
+      expect ann.preview(rack).status() == 400 and ann.ask_for_rack(rack).status() == 400
     }
   })
 }

@@ -5,8 +5,8 @@ import server/test_db
 import ./database
 import ./main as server
 import ./helpers {
-  Desk, add_band, add_desk, add_engineer, add_person, admin, admin_setting, hold_turn, put_limits,
-  send_handover, stall, with_server,
+  Desk, SentRack, SiteWrite, add_band, add_desk, add_engineer, add_person, admin, admin_setting,
+  hold_turn, mic, put_limits, rack_of, stall, with_server,
 }
 
 with scenarios
@@ -77,38 +77,37 @@ fn number_writes() {
   }
 }
 
-type Write = claim | rack | release | handover | limits | withdrawal
-
-// Any of these is valid on a desk that has one claim, whatever the other desks do.
-fn Write.send(self, desk: Desk, held: Reply, spare_band: Int, relief: Desk) -> Reply {
-  (stage, id) = ("/stages/{desk.stage_id}", held.int_at("id"))
+// Each of these is valid on a desk that has one claim, whatever the other desks do.
+fn valid_writes(desk: Desk, held: Reply) -> [SiteWrite; 6] {
+  id = held.int_at("id")
   khz = held.int_at("frequency_khz") + 1000 * 3.pow(desk.stage_id)
-  mic = "\{\"low_khz\":{khz},\"high_khz\":{khz},\"step_khz\":1}"
-  match self {
-    :claim => desk.ask(khz)
-    :rack => desk.client.post("{stage}/racks", "\{\"mics\":[{mic}],\"replaces\":[{id}]}")
-    :release => desk.client.delete("/claims/{id}")
-    :handover => send_handover(id, relief)
-    :limits => put_limits(300 + desk.stage_id, 100)
-    :withdrawal => admin().delete("{stage}/bands/{spare_band}")
-  }
+  [
+    :claim(khz),
+    :rack(SentRack { mics: [mic(khz, khz, 1)], replaces: [id] }),
+    :release(id),
+    :handover(id, add_engineer("relief", desk.stage_id)),
+    :limits(300 + desk.stage_id, 100),
+    :withdrawal(add_band(desk.stage_id, 1, 2).int_at("id")),
+  ]
 }
 
+// A place in that list.
+type Pick = Int where 0 <= it < 6
+
 // A write that can lose to others has no bound on its time or its work, however quick each try is.
-test "of any valid writes that overlap, each succeeds at its first try" (kinds: [Write; 3]) {
+test "of any valid writes that overlap, each succeeds at its first try" (picks: [Pick; 3]) {
   set_time_limit(120s)
   with_server(() => {
     desks = [add_desk("ann"), add_desk("bo"), add_desk("cy")]
     held = [desks[0].ask(470_000), desks[1].ask(510_000), desks[2].ask(600_000)]
-    bands = desks.map(desk => add_band(desk.stage_id, 1, 2).int_at("id"))
-    reliefs = desks.map(desk => add_engineer("relief", desk.stage_id))
+    writes = List.filled_by(3, i => valid_writes(desks[i], held[i])[picks[i]])
     number_writes()
 
     (_, statuses) = tasks.all(
       () => stall("lock table kept in exclusive mode"),
       () => tasks.map_index(3, i => {
         wait(100ms * (i + 1))
-        kinds[i].send(desks[i], held[i], bands[i], reliefs[i]).status()
+        desks[i].send(writes[i])
       }),
     )
 
@@ -123,14 +122,12 @@ test "valid writes that queue for 50 seconds all succeed, even with too few conn
   set_time_limit(120s)
   with_server(() => {
     desks = List.filled_by(16, i => add_desk("engineer {i}"))
-    mic = `{"low_khz":470000,"high_khz":700000,"step_khz":25}`
+    rack = rack_of(1, mic(470_000, 700_000, 25))
     (_, statuses) = tasks.all(
       () => hold_turn(50s),
       () => {
         wait(100ms)
-        tasks.map(desks, desk => {
-          desk.client.post("/stages/{desk.stage_id}/racks", "\{\"mics\":[{mic}]}").status()
-        })
+        tasks.map(desks, desk => desk.ask_for_rack(rack).status())
       },
     )
 
