@@ -7,43 +7,30 @@ import time
 from concurrent.futures import ThreadPoolExecutor
 
 sys.path.append(str(pathlib.Path(__file__).parent.parent / "test"))
-from festival import ADMIN, add_desk, admin, call, mic, rack, servers, timed
+from harness import (
+    ADMIN, TIME_LIMIT, active_claims, add_desk, claim_in_racks, clean_frequencies, rack_for,
+    servers, set_limits, timed,
+)
 
-CLEAN = [470_000 + 100 * (1006 * k + k * k % 503) for k in range(499)]
-
-
-def claim_in_racks(desk, frequencies):
-    for at in range(0, len(frequencies), 32):
-        share = frequencies[at : at + 32]
-        assert rack([desk], 0, {"mics": [mic(khz, khz, 1) for khz in share]}) == share
-
-
-def status_in_time(what, *request):
-    start = time.monotonic()
-    with timed(what):
-        status, reply = call(*request)
-    assert time.monotonic() - start < 10, (what, status, reply)
-    return status
-
+CLEAN = clean_frequencies(470_000, 499)
 
 with servers():
-    desk = stage, token = add_desk("Main")
-    admin("PUT", "/limits", {"spacing_khz": 1, "margin_khz": 40})
+    desk = add_desk("Main")
+    set_limits(1, 40)
     claim_in_racks(desk, CLEAN)
-    for each in admin("GET", "/claims")["items"][:-1]:
-        admin("DELETE", f"/claims/{each['id']}")
+    for each in active_claims()[:-1]:
+        ADMIN.release(each)
     time.sleep(65)
-    claim_in_racks(desk, CLEAN[:-1] + [50_571_303])
+    claim_in_racks(desk, CLEAN[:-1] + [CLEAN[-1] + 3])
 
-    first, second = admin("GET", "/claims")["items"][:2]
-    limits = {"spacing_khz": 2, "margin_khz": 45}
-    exchange = {"mics": [mic(570_700, 570_700, 1)], "replaces": [second["id"]]}
+    first, second = active_claims()[:2]
+    exchange = {**rack_for([CLEAN[1]]), "replaces": [second["id"]]}
     with ThreadPoolExecutor(3) as pool:
-        sent = [pool.submit(status_in_time, "the limits", ADMIN, "PUT", "/limits", limits)]
+        limits = pool.submit(timed("the limits", TIME_LIMIT)(set_limits), 2, 45)
         time.sleep(1)
-        sent += [
-            pool.submit(status_in_time, "the release", ADMIN, "DELETE", f"/claims/{first['id']}"),
-            pool.submit(status_in_time, "the rack", token, "POST", f"/stages/{stage}/racks", exchange),
-        ]
-    assert [each.result() for each in sent] == [200, 204, 201]
-    assert admin("GET", "/limits") == limits
+        release = pool.submit(timed("the release", TIME_LIMIT)(ADMIN.release), first)
+        rack = pool.submit(timed("the rack", TIME_LIMIT)(desk.rack), exchange)
+    release.result()
+    assert rack.result() == [CLEAN[1]]
+    assert limits.result() == ADMIN.expect(200, "GET", "/limits")
+    assert limits.result() == {"spacing_khz": 2, "margin_khz": 45}
