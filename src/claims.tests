@@ -286,20 +286,6 @@ test "claims at once that don't conflict all succeed" {
   })
 }
 
-test "a retry gets its grant even if a reply is lost, but not once that's been released" {
-  set_time_limit(120s)
-  with_server(() => {
-    retrying = add_desk("ann").with_key()
-    _ = simulate(only: [:lost_reply], () => retrying.ask(500_000))
-    id = retrying.ask(500_000).int_at("id")
-    expect on_air().size == 1
-
-    expect admin().delete("/claims/{id}").status() == 204
-    expect retrying.ask(500_000).status() == 409
-    expect on_air().size == 0
-  })
-}
-
 test "while the database is down, a claim gets 503 and not a refusal, and afterward it's granted" {
   with_server(() => {
     ann = add_desk("ann")

@@ -2,36 +2,10 @@ import tasks
 import server/scenarios { Reply, TestClient, wait }
 import ./helpers {
   Desk, SentRack, SiteWrite, add_band, add_desk, add_engineer, add_person, add_stage, admin, assign,
-  at_festival, claims_json, granted, mic, on_air, rack_of, send_handover, stall, stall_writes,
-  unassign, with_key,
+  claims_json, mic, on_air, send_handover, stall, stall_writes, unassign, with_guest,
 }
 
 with scenarios
-
-// The claim for a guest's microphone. Ann made it, and `granted` is the reply that she got.
-data Guest { id: Int, granted: Text, ann: Desk }
-
-// The scene gets the site's only claim, and then Ann, Bob and Cat, who works Tent with Bob.
-fn with_guest(scene: fn(Guest, Desk, Desk, Desk)) {
-  at_festival((ann, bob) => {
-    cat = add_engineer("Cat", bob.stage_id)
-    body = `{"frequency_khz":500000,"label":"Guest vocal"}`
-    reply = ann.client.post("/stages/{ann.stage_id}/claims", body)
-    scene(Guest { id: reply.int_at("id"), granted: reply.body, ann }, ann, bob, cat)
-  })
-}
-
-fn Guest.hand_to(self, to: Desk) -> Reply { send_handover(@id, to) }
-
-// The claim as it was granted, but for its stage and engineer.
-fn Guest.held_by(self, desk: Desk) -> Text {
-  @granted.replace(
-    "\"stage_id\":{@ann.stage_id},\"engineer_id\":{@ann.id},",
-    "\"stage_id\":{desk.stage_id},\"engineer_id\":{desk.id},",
-  )
-}
-
-fn Guest.is_held_by(self, desk: Desk) -> Bool { claims_json() == "[{@held_by(desk)}]" }
 
 fn blockers_of(khz: Int) -> List<Text> {
   reply = admin().get("/blockers?frequency_khz={khz}")
@@ -200,69 +174,6 @@ test "a handover needs a band of the new stage, which includes its edges" {
     // It's now the new stage's band that can't be withdrawn.
     expect admin().delete("/stages/{dee.stage_id}/bands/{band}").status() == 409
     expect admin().delete("/stages/{ann.stage_id}/bands/1").status() == 204
-  })
-}
-
-// ## Retries
-
-fn expect_already_done(reply: Reply) {
-  expect reply.status() == 409 and reply.text_at("code") == "already_done"
-}
-
-test "a handover's retry gets the first reply, until the claim is handed on or released" {
-  set_time_limit(120s)
-  with_guest((guest, ann, bob, cat) => {
-    _ = simulate(only: [:lost_reply], () => send_handover(guest.id, bob, by: with_key(admin())))
-    again = send_handover(guest.id, bob, by: with_key(admin()))
-    expect again.status() == 200 and again.body == guest.held_by(bob)
-
-    for later in [cat, ann] {
-      expect guest.hand_to(later).status() == 200
-      expect_already_done(send_handover(guest.id, bob, by: with_key(admin())))
-      expect send_handover(guest.id, cat, by: with_key(admin())).text_at("code") == "key_reused"
-      expect guest.is_held_by(later)
-    }
-
-    expect ann.release(guest.id).status() == 204
-    expect_already_done(send_handover(guest.id, bob, by: with_key(admin())))
-  })
-}
-
-test "once a claim is handed over, its retry is answered as if it had been released" {
-  at_festival((ann, bob) => {
-    first = ann.with_key().ask(500_000)
-    id = first.int_at("id")
-    expect first.status() == 201 and ann.with_key().ask(500_000).body == first.body
-
-    expect send_handover(id, ann).status() == 200
-    again = ann.with_key().ask(500_000)
-    expect again.status() == 201 and again.body == first.body
-
-    handed = send_handover(id, bob)
-    stale = ann.with_key().ask(500_000)
-    expect_already_done(stale)
-    expect handed.int_at("stage_id") == bob.stage_id and handed.int_at("engineer_id") == bob.id
-    expect claims_json() == "[{handed.body}]"
-
-    // So it doesn't say who has it, or even that anyone does.
-    expect bob.release(id).status() == 204
-    released = ann.with_key().ask(500_000)
-    expect released.body == stale.body
-    expect released.header("x-already-done") == stale.header("x-already-done")
-  })
-}
-
-test "a rack's retry gets 409 once any of its claims is handed over, and other retries don't" {
-  at_festival((ann, bob) => {
-    rack = ann.with_key("rack").ask_for_rack(rack_of(2))
-    expect granted(rack) == [470_000, 470_300]
-    single = ann.with_key("single").ask(500_000)
-
-    handed = send_handover(rack.int_at("claims.1.id"), bob)
-    expect_already_done(ann.with_key("rack").ask_for_rack(rack_of(2)))
-    again = ann.with_key("single").ask(500_000)
-    expect again.status() == 201 and again.body == single.body
-    expect claims_json() == "[{rack.json_at("claims.0")},{handed.body},{single.body}]"
   })
 }
 

@@ -134,6 +134,9 @@ pub fn rack_of(count: Size, each_mic: SentMic = wide) -> SentRack {
   SentRack { mics: List.filled(count, each_mic) }
 }
 
+// What a rack of four wide microphones gets on an empty site.
+pub const first_four: List<Int> = [470_000, 470_300, 470_725, 471_275]
+
 pub fn Desk.preview(self, rack: SentRack) -> Reply {
   @client.post("/stages/{@stage_id}/racks/preview", json.encode(rack))
 }
@@ -146,6 +149,33 @@ pub fn granted(reply: Reply) -> List<Int> {
   expect reply.status() == 201
   frequencies_in(reply, "claims")
 }
+
+// ## Handovers
+
+// The claim for a guest's microphone. Ann made it, and `granted` is the reply that she got.
+pub data Guest { id: Int, granted: Text, ann: Desk }
+
+// The scene gets the site's only claim, and then Ann, Bob and Cat, who works Tent with Bob.
+pub fn with_guest(scene: fn(Guest, Desk, Desk, Desk)) {
+  at_festival((ann, bob) => {
+    cat = add_engineer("Cat", bob.stage_id)
+    body = `{"frequency_khz":500000,"label":"Guest vocal"}`
+    reply = ann.client.post("/stages/{ann.stage_id}/claims", body)
+    scene(Guest { id: reply.int_at("id"), granted: reply.body, ann }, ann, bob, cat)
+  })
+}
+
+pub fn Guest.hand_to(self, to: Desk) -> Reply { send_handover(@id, to) }
+
+// The claim as it was granted, but for its stage and engineer.
+pub fn Guest.held_by(self, desk: Desk) -> Text {
+  @granted.replace(
+    "\"stage_id\":{@ann.stage_id},\"engineer_id\":{@ann.id},",
+    "\"stage_id\":{desk.stage_id},\"engineer_id\":{desk.id},",
+  )
+}
+
+pub fn Guest.is_held_by(self, desk: Desk) -> Bool { claims_json() == "[{@held_by(desk)}]" }
 
 // ## Any write to the site
 

@@ -4,13 +4,12 @@ import server/scenarios { Reply }
 import server/test_db
 import ./helpers {
   Desk, SentMic, SentRack, add_band, add_engineer, admin, assign, at_festival, claims_json,
-  frequencies_in, granted, mic, on_air, put_limits, rack_of, range, wide,
+  first_four, frequencies_in, granted, mic, on_air, put_limits, rack_of, range, wide,
 }
 
 with scenarios
 
-// What a rack of four wide microphones gets on an empty site, and what the next one gets.
-const first_four: List<Int> = [470_000, 470_300, 470_725, 471_275]
+// What a rack of four wide microphones gets after `first_four`.
 const next_four: List<Int> = [472_125, 473_225, 474_750, 477_000]
 
 fn previewed(reply: Reply) -> List<Int> {
@@ -176,47 +175,6 @@ test "a rack may take the frequency of a colleague's claim that it replaces, und
     reply = ann.ask_for_rack(SentRack { mics: [wide], replaces: [id] })
     expect granted(reply) == [470_000] and reply.int_at("claims.0.id") != id
     expect reply.json_at("claims") == claims_json()
-  })
-}
-
-// ## Retries
-
-test "a changeover's retry gets the first reply, though what it replaced is gone" {
-  at_festival((ann, _) => {
-    replaces: List<Int> = [ann.ask_for_rack(rack_of(4)).int_at("claims.1.id")]
-    rack = SentRack { mics: [wide], avoid: [range(470_000, 470_300)], replaces }
-    first = ann.with_key().ask_for_rack(rack)
-    expect granted(first) == [470_425] and on_air() == [470_000, 470_425, 470_725, 471_275]
-
-    before = claims_json()
-    again = ann.with_key().ask_for_rack(rack)
-    expect again.status() == 201 and again.body == first.body and claims_json() == before
-
-    expect ann.client.delete("/claims/{first.int_at("claims.0.id")}").status() == 204
-    expect ann.with_key().ask_for_rack(rack).status() == 409
-  })
-}
-
-test "a retry gets the first reply for 32 microphones with the longest labels" {
-  at_festival((ann, _) => {
-    expect put_limits(1, 0).status() == 200
-    rack = rack_of(32, SentMic { ..wide, label: "🎤".repeat(100) })
-    first = ann.with_key().ask_for_rack(rack)
-    expect granted(first).size == 32 and ann.with_key().ask_for_rack(rack).body == first.body
-    expect on_air() == granted(first)
-  })
-}
-
-test "a retry gets its rack even if a reply is lost, but not once any of it is released" {
-  set_time_limit(120s)
-  released = each(0, 2)
-  at_festival((ann, _) => {
-    _ = simulate(only: [:lost_reply], () => ann.with_key().ask_for_rack(rack_of(3)))
-    reply = ann.with_key().ask_for_rack(rack_of(3))
-    expect granted(reply) == first_four[..3] and reply.json_at("claims") == claims_json()
-
-    expect admin().delete("/claims/{reply.int_at("claims.{released}.id")}").status() == 204
-    expect ann.with_key().ask_for_rack(rack_of(3)).status() == 409 and on_air().size == 2
   })
 }
 
