@@ -1,7 +1,10 @@
 import tasks
 import server/scenarios { anonymous, wait }
 import server/test_db
-import ./helpers { SentRack, add_band, add_desk, add_person, admin, mic, with_server, with_token }
+import ./helpers {
+  Desk, SentRack, add_band, add_desk, add_person, admin, at_festival, mic, send_handover,
+  with_server, with_token,
+}
 
 with scenarios
 
@@ -48,6 +51,21 @@ test "a token stops working when a coordinator replaces or revokes it" {
     expect admin().delete(path).status() == 204
     expect renewed.get("/me").status() == 401
     expect admin().post("/accounts/99/token", "").status() == 404
+  })
+}
+
+test "a token outlasts that of the coordinator who issued it, and a handover needs none" {
+  at_festival((ann, bob) => {
+    cy = add_person("Cy", "coordinator")
+    token = cy.client.post("/accounts/{ann.id}/token", "").text_at("token")
+    for id in [cy.id, bob.id] {
+      expect admin().delete("/accounts/{id}/token").status() == 204
+    }
+
+    expect cy.client.get("/me").status() == 401
+
+    reply = Desk { ..ann, client: with_token("Ann", token) }.ask(500_000)
+    expect reply.status() == 201 and send_handover(reply.int_at("id"), bob).status() == 200
   })
 }
 

@@ -1,6 +1,6 @@
 import tasks
 import server/scenarios
-import ./helpers { add_band, add_desk, add_engineer, add_stage, admin, with_server }
+import ./helpers { add_band, add_desk, add_engineer, add_stage, admin, at_festival, with_server }
 
 with scenarios
 
@@ -36,6 +36,19 @@ test "bands may overlap or hold one frequency, but can't be backwards or repeate
 
     expect add_band(stage, 470_000, 480_000).text_at("code") == "already_approved"
     expect add_band(99, 470_000, 480_000).status() == 404
+  })
+}
+
+test "bands are listed by their lower edges, and then in the order that they were approved" {
+  at_festival((ann, _) => {
+    narrow = add_band(ann.stage_id, 470_000, 480_000)
+    vhf = add_band(ann.stage_id, 174_000, 216_000)
+    path = "/stages/{ann.stage_id}/bands?limit=2"
+    first = admin().get(path)
+    expect first.json_at("items")
+      == "[{vhf.body}," + `{"id":1,"stage_id":1,"low_khz":470000,"high_khz":608000}]`
+    expect admin().get("{path}&after={first.text_at("next")}").body
+      == "\{\"items\":[{narrow.body}]}"
   })
 }
 

@@ -1,7 +1,7 @@
 import json
 import random
 import server/scenarios { Reply }
-import ./helpers { add_desk, add_engineer, admin, assign, put_limits, with_server }
+import ./helpers { add_desk, add_engineer, admin, assign, at_festival, put_limits, with_server }
 import ./model { model_conflicts, model_is_clean, model_phantoms }
 
 with scenarios
@@ -100,6 +100,18 @@ test "a blocker names the engineer who claimed it, even once they've left or los
       expect admin().delete(path).status() == 204
       expect ask_about(500_200).json_at("blockers") == both
     }
+  })
+}
+
+test "blockers take no account of bands, though a claim is refused for those first" {
+  at_festival((ann, bob) => {
+    expect ann.outcome(608_000) == "granted"
+    expect ask_about(700_000).body == `{"blockers":[],"too_close_khz":[],"phantoms":[]}`
+
+    reply = ask_about(608_100)
+    expect blocking(608_100) == [608_000] and reply.int_at("blockers.0.engineer_id") == ann.id
+    expect reply.json_at("too_close_khz") == "[608000]" and reply.json_at("phantoms") == "[]"
+    for khz in [700_000, 608_100] { expect bob.outcome(khz) == "out_of_band" }
   })
 }
 

@@ -12,6 +12,16 @@ import ./model { ModelMic, model_is_clean, model_rack }
 
 with scenarios
 
+// ## Settings
+
+test "the server doesn't start without an admin's token of at least 16 bytes" {
+  given: List<Str> = each([], ["ADMIN_TOKEN=fifteen-bytes-x"])
+  test_db.run(main, database.Migrations.steps, autostart: false, settings: given, () => {
+    ended = run_command("")
+    expect ended.exit_code == 2 and ended.stderr.contains("ADMIN_TOKEN")
+  })
+}
+
 // ## Upgrades
 
 // The migrations that came before the rules about a clean site.

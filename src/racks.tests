@@ -301,6 +301,24 @@ test "a malformed rack gets 400" {
   })
 }
 
+test "a rack or a preview is refused for its caller, then its body, then its ids, then its bands" {
+  at_festival((ann, bob) => {
+    low = rack_of(1, mic(460_000, 469_000, 25))
+    repeated = SentRack { ..low, replaces: [999_999, 999_999] }
+    for (desk, rack, status) in [
+      (Desk { ..bob, stage_id: ann.stage_id }, repeated, 403),
+      (ann, repeated, 400),
+      (ann, SentRack { ..low, replaces: [999_999] }, 404),
+      (ann, low, 409),
+    ] {
+      for reply in [desk.ask_for_rack(rack), desk.preview(rack)] {
+        expect reply.status() == status
+        if status == 409 { expect reply.text_at("code") == "out_of_band" }
+      }
+    }
+  })
+}
+
 test "a rack may reach each limit, and send null for what's optional" {
   at_festival((ann, _) => {
     mics: List<SentMic> = [mic(470_000, 489_999, 1), mic(500_000, 100_000_000, 100_000_000)]

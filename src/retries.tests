@@ -1,7 +1,8 @@
 import server/scenarios { Reply }
 import ./helpers {
-  SentMic, SentRack, add_desk, admin, at_festival, claims_json, first_four, granted, on_air,
-  put_limits, rack_of, range, send_handover, wide, with_guest, with_key, with_server,
+  SentMic, SentRack, add_band, add_desk, admin, at_festival, claims_json, first_four, granted,
+  on_air, put_limits, rack_of, range, send_handover, unassign, wide, with_guest, with_key,
+  with_server, with_token,
 }
 
 with scenarios
@@ -121,5 +122,63 @@ test "a rack's retry gets 409 once any of its claims is handed over, and other r
     again = ann.with_key("single").ask(500_000)
     expect again.status() == 201 and again.body == single.body
     expect claims_json() == "[{rack.json_at("claims.0")},{handed.body},{single.body}]"
+  })
+}
+
+test "a claim's retry gets its grant again once it's handed back, until its engineer leaves" {
+  at_festival((ann, bob) => {
+    first = ann.with_key().ask(500_000)
+    id = first.int_at("id")
+    expect send_handover(id, bob).status() == 200
+    expect_already_done(ann.with_key().ask(500_000))
+
+    expect send_handover(id, ann).status() == 200
+    again = ann.with_key().ask(500_000)
+    expect again.status() == 201 and again.body == first.body
+
+    unassign(ann.id, ann.stage_id)
+    expect_already_done(ann.with_key().ask(500_000))
+    expect claims_json() == "[{first.body}]"
+  })
+}
+
+// ## Other writes
+
+test "a band's retry gets its first reply though it's been withdrawn, and doesn't approve it again" {
+  at_festival((ann, _) => {
+    first = add_band(ann.stage_id, 174_000, 216_000, by: with_key(admin()))
+    expect ann.send(:withdrawal(first.int_at("id"))) == 204
+
+    again = add_band(ann.stage_id, 174_000, 216_000, by: with_key(admin()))
+    expect again.status() == 201 and again.body == first.body
+    expect ann.outcome(180_000) == "out_of_band"
+  })
+}
+
+test "a retry of new limits gets its first reply, and doesn't undo later ones" {
+  with_server(() => {
+    expect put_limits(250, 90, by: with_key(admin())).status() == 200
+    expect put_limits(300, 100).status() == 200
+
+    again = put_limits(250, 90, by: with_key(admin()))
+    expect again.status() == 200 and again.body == `{"spacing_khz":250,"margin_khz":90}`
+    expect admin().get("/limits").body == `{"spacing_khz":300,"margin_khz":100}`
+  })
+}
+
+test "a request for a token ignores its key, and a revocation's retry doesn't end a later token" {
+  at_festival((_, bob) => {
+    path = "/accounts/{bob.id}/token"
+    expect with_key(admin(), "first").delete(path).status() == 204
+    issued = List.filled_by(2, _ => with_key(admin(), "second").post(path, ""))
+    expect issued.all(reply => reply.status() == 201)
+    earlier = with_token("Bob", issued[0].text_at("token"))
+    later = with_token("Bob", issued[1].text_at("token"))
+    expect earlier.get("/me").status() == 401 and later.get("/me").status() == 200
+
+    expect with_key(admin(), "first").delete(path).status() == 204
+    expect later.get("/me").status() == 200
+    expect with_key(admin(), "third").delete(path).status() == 204
+    expect later.get("/me").status() == 401
   })
 }

@@ -7,7 +7,9 @@ test "only a coordinator adds a stage, and each has its own name" {
   with_server(() => {
     expect add_person("ann").client.post("/stages", `{"name":"Main"}`).status() == 403
     expect admin().post("/stages", `{"name":"Main"}`).body == `{"id":1,"name":"Main"}`
-    expect admin().post("/stages", `{"name":"Main"}`).text_at("code") == "name_taken"
+    expect admin().post("/stages", `{"name":"main "}`).status() == 201
+    taken = admin().post("/stages", `{"name":"Main"}`)
+    expect taken.status() == 409 and taken.text_at("code") == "name_taken"
   })
 }
 
