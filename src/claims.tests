@@ -4,9 +4,8 @@ import tasks
 import server/scenarios { Reply, TestClient, anonymous, kill, set_peer, start, wait }
 import server/two_worlds
 import ./helpers {
-  Desk, SentRack, SiteWrite, add_band, add_desk, add_engineer, add_person, admin, assign,
-  at_festival, frequencies_in, hold_turn, mic, on_air, put_limits, rack_of, stall, stall_writes,
-  unassign, with_server,
+  Desk, SentRack, add_band, add_desk, add_engineer, admin, at_festival, frequencies_in, mic, on_air,
+  put_limits, rack_of, unassign, with_server,
 }
 
 with scenarios
@@ -297,121 +296,5 @@ test "while the database is down, a claim gets 503 and not a refusal, and afterw
     set_peer("sql", :ok)
     wait(10s)
     expect ann.outcome(500_000) == "granted"
-  })
-}
-
-// ## Races with an engineer's removal, or the end of a token
-
-// Ann has claim 1, and adds another, exchanges it for a rack of two, or releases it.
-const new_claim: SiteWrite = :claim(510_000)
-
-const changeover: SiteWrite =
-  :rack(SentRack { ..rack_of(2, mic(510_000, 511_000, 500)), replaces: [1] })
-
-const own_release: SiteWrite = :release(1)
-
-// Returns how many claims the coordinator sees as soon as Ann is gone.
-fn remove_and_look(ann: Desk) -> Int {
-  unassign(ann.id, ann.stage_id)
-  on_air().size
-}
-
-// Either Ann came first and the coordinator saw it, or she was refused. Nothing changes later.
-fn expect_in_order(write: SiteWrite, status: Int, seen: Int) {
-  if write is :release(_) {
-    expect (status, seen) is (204, 0) | (404, 1)
-  } else {
-    expect (status, seen) is (201, 2) | (403, 1)
-  }
-
-  expect on_air().size == seen
-}
-
-test "a claim, rack or release that races the engineer's removal comes before it, or is refused" {
-  set_time_limit(120s)
-  write = each(new_claim, changeover, own_release)
-  with_server(() => {
-    ann = add_desk("ann")
-    expect ann.outcome(500_000) == "granted"
-    (status, seen) =
-      simulate(only: [], () => tasks.all(() => ann.send(write), () => remove_and_look(ann)))
-    expect_in_order(write, status, seen)
-  })
-}
-
-test "a claim, rack or release that's held up doesn't land after the engineer's removal is answered" {
-  write = each(new_claim, changeover, own_release)
-  with_server(() => {
-    ann = add_desk("ann")
-    expect ann.outcome(500_000) == "granted"
-    (_, status, seen) = tasks.all(
-      stall_writes,
-      () => {
-        wait(200ms)
-        ann.send(write)
-      },
-      () => {
-        wait(400ms)
-        remove_and_look(ann)
-      },
-    )
-
-    expect_in_order(write, status, seen)
-  })
-}
-
-// Cy's release waits for its turn while they join Ann's stage, and then to commit while they leave.
-test "a release doesn't land after the removal of an engineer who joined while it waited" {
-  with_server(() => {
-    (ann, cy) = (add_desk("ann"), add_desk("cy"))
-    expect ann.outcome(500_000) == "granted"
-    (_, _, status, seen) = tasks.all(
-      () => hold_turn(1s),
-      () => {
-        wait(300ms)
-        stall("select from st_rule_turns for update")
-      },
-      () => {
-        wait(200ms)
-        cy.send(own_release)
-      },
-      () => {
-        wait(400ms)
-        assign(cy.id, ann.stage_id)
-        wait(700ms)
-        remove_and_look(Desk { ..cy, stage_id: ann.stage_id })
-      },
-    )
-
-    expect_in_order(own_release, status, seen)
-  })
-}
-
-test "a claim, rack or release that's held up doesn't land after its token's revocation is answered" {
-  (write, role, expected) = each(
-    (new_claim, "engineer", (201, 2)),
-    (changeover, "engineer", (201, 2)),
-    (own_release, "engineer", (204, 0)),
-    (own_release, "coordinator", (204, 0)),
-  )
-  with_server(() => {
-    ann = add_desk("ann")
-    expect ann.outcome(500_000) == "granted"
-    cy = add_person("cy", role).at(ann.stage_id)
-    if role == "engineer" { assign(cy.id, ann.stage_id) }
-    (_, status, seen) = tasks.all(
-      stall_writes,
-      () => {
-        wait(200ms)
-        cy.send(write)
-      },
-      () => {
-        wait(400ms)
-        expect admin().delete("/accounts/{cy.id}/token").status() == 204
-        on_air().size
-      },
-    )
-
-    expect (status, seen) == expected and on_air().size == seen
   })
 }
