@@ -162,7 +162,7 @@ fn hold_stages(edit tx: Tx, user: SignedIn<Login>) -> List<Int> {
 }
 
 // Returns whether an engineer works a stage, and likewise makes their removal wait for the commit.
-// Call it before `take_turn`, since that's the order in which their own writes take the locks.
+// Call it before `turns.take_turn`, since their own writes take the locks in that order.
 pub fn hold_assignment(
   edit tx: Tx,
   coordinator: Coordinator,
@@ -191,15 +191,6 @@ pub fn all_assignments(_: Coordinator) -> sql.Writable<Assignments, sql.Everyone
 pub fn engineers_of(_: Coordinator, stage_id: Int) -> sql.Rows<Accounts> {
   crew = Assignments.rows().where("stage_id = {stage_id}")
   Accounts.rows().where("id in (select assignment.engineer_id from {crew})").read_only()
-}
-
-// ## Turns
-
-// Waits for the writes to the site that are ahead of this one, on any copy of the server, and makes
-// later ones wait for the commit. Until then the claims and the limits stay as this transaction
-// reads them, and no band is withdrawn. Postgres grants the lock in the order that it's asked for.
-pub fn take_turn(edit tx: Tx) {
-  _ = tx.one<Int>("select 1 from pg_advisory_xact_lock(hashtext(current_schema() || ' site'))")
 }
 
 // ## Bands

@@ -9,6 +9,7 @@ import ./access { ActingCoordinator, Coordinator, Login }
 import ./inputs { Paging }
 import ./spectrum { Khz }
 import ./stages
+import ./turns
 
 pub fn add_routes(edit router: http.Router<Login>) {
   router.query("GET /stages/:stage_id/bands", list_bands)
@@ -50,9 +51,9 @@ fn approve(
 
 // The rule claim_is_in_band refuses this with 409 if it would leave a claim outside every band.
 fn withdraw(acting: ActingCoordinator, edit tx: Tx, stage_id: Int, id: Int) {
-  claim before Db.write { access.take_turn returned _ }
+  claim before Db.write { turns.take_turn returned _ }
 
-  access.take_turn(edit tx)
+  turns.take_turn(edit tx)
   bands = access.all_bands(acting.coordinator)
   tx.must_change("delete from {bands} where id = {id} and stage_id = {stage_id}")
 }

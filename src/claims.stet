@@ -12,6 +12,7 @@ import ./access { Claims, Login, StageEngineer, StageViewer }
 import ./inputs { Label, Paging }
 import ./site
 import ./spectrum { Band, Khz, Refusal }
+import ./turns
 
 // This quota bounds the work of a check. With a margin of just 10 kHz, so many carriers would need
 // over 1 GHz of spectrum.
@@ -75,7 +76,7 @@ data NewClaim is Json { frequency_khz: Khz, label: Label? }
 
 fn request_claim(engineer: StageEngineer, edit tx: Tx, new: NewClaim) -> Created<Claim> {
   // A refusal can't say whose claims are in the way, since this only reads their frequencies.
-  claim never uses Db except [access.take_turn, site.load, load_bands, save_claim]
+  claim never uses Db except [turns.take_turn, site.load, load_bands, save_claim]
 
   // What's saved is what was asked for, and only while the site is under the quota in README.md.
   claim before save_claim(_, _, khz, label) {
@@ -87,7 +88,7 @@ fn request_claim(engineer: StageEngineer, edit tx: Tx, new: NewClaim) -> Created
 
   // Unless the database fails, a claim is only refused if it would break a rule.
   claim if save_claim never called
-      and access.take_turn never failed
+      and turns.take_turn never failed
       and site.load never failed
       and load_bands never failed {
     last site.load returned current
@@ -106,7 +107,7 @@ fn request_claim(engineer: StageEngineer, edit tx: Tx, new: NewClaim) -> Created
     last spectrum.Site.refusal returned found and found == reason
   }
 
-  access.take_turn(edit tx)
+  turns.take_turn(edit tx)
   current = site.load(edit tx)
   bands = load_bands(edit tx, engineer.viewer())
   if current.refusal(bands, new.frequency_khz) is some(refusal) { fail refused(refusal) }
@@ -140,9 +141,9 @@ fn refused(refusal: Refusal) -> error.Error {
 
 // Another stage's claim gets 404, as if it didn't exist.
 fn release(user: MaybeStaff<Login>, edit tx: Tx, id: Int) {
-  claim before Db.write { access.take_turn returned _ }
+  claim before Db.write { turns.take_turn returned _ }
 
   claims = access.releasable_claims(edit tx, user)
-  access.take_turn(edit tx)
+  turns.take_turn(edit tx)
   tx.must_change("delete from {claims} where id = {id}")
 }

@@ -10,6 +10,7 @@ import ./accounts { Account }
 import ./claims { Claim }
 import ./spectrum
 import ./stages
+import ./turns
 
 pub fn add_routes(edit router: http.Router<Login>) {
   router.change("POST /claims/:id/handover", hand_over)
@@ -42,7 +43,7 @@ fn hand_over(acting: ActingCoordinator, edit tx: Tx, id: Int, to: Successor) -> 
       and load_claim never failed
       and check_exists never failed
       and access.hold_assignment never failed
-      and access.take_turn never failed
+      and turns.take_turn never failed
       and claims.load_bands never failed {
     (last access.hold_assignment(_, _, stage_id, engineer_id) returned false
         and stage_id == to.stage_id
@@ -58,7 +59,7 @@ fn hand_over(acting: ActingCoordinator, edit tx: Tx, id: Int, to: Successor) -> 
 
   coordinator = acting.coordinator
   is_on_crew = access.hold_assignment(edit tx, coordinator, to.stage_id, to.engineer_id)
-  access.take_turn(edit tx)
+  turns.take_turn(edit tx)
   held = load_claim(edit tx, coordinator, id)
   check_exists(edit tx, coordinator, to)
   if held.stage_id == to.stage_id and held.engineer_id == to.engineer_id { return held }

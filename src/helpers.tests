@@ -7,7 +7,7 @@ import server/scenarios { Reply, TestClient, as_user, wait }
 import server/test_db
 import ./database
 import ./main as server
-import ./access
+import ./turns
 
 const admin_token: Str = "the admin's token for tests"
 pub const admin_setting: Text = "ADMIN_TOKEN={admin_token}"
@@ -242,7 +242,7 @@ pub fn hold_turn(time: Duration) {
   patient.idle_transaction_timeout = none
   with db.Pool = db.new_pool(), db.Db = patient {
     db.transaction_no_retry(tx => {
-      access.take_turn(edit tx)
+      turns.take_turn(edit tx)
       wait(time)
     })
   }

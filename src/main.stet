@@ -21,6 +21,7 @@ import ./retries
 import ./site
 import ./spectrum
 import ./stages
+import ./turns
 
 // A claim is only saved if it's in one of the bands that the same transaction read for its stage.
 claim before claims.save_claim(_, engineer, khz) inside db.change {
@@ -95,25 +96,25 @@ claim before claims.save_claim inside db.change { racks.save_rack never called }
 claim before site.save_limits inside db.change { racks.save_rack never called }
 
 // No other write can have changed it either, since the transaction had taken its turn by then.
-spec fn has_turn() -> Bool { access.take_turn returned _ }
+spec fn has_turn() -> Bool { turns.take_turn returned _ }
 
 claim before claims.save_claim inside db.change {
   has_turn()
-    and after access.take_turn returned _ { site.load returned _ and claims.load_bands returned _ }
+    and after turns.take_turn returned _ { site.load returned _ and claims.load_bands returned _ }
 }
 
 claim before racks.save_rack inside db.change {
-  has_turn() and after access.take_turn returned _ {
+  has_turn() and after turns.take_turn returned _ {
     site.load returned _ and claims.load_bands returned _ and racks.load_replaced returned _
   }
 }
 
 claim before site.save_limits inside db.change {
-  has_turn() and after access.take_turn returned _ { site.load returned _ }
+  has_turn() and after turns.take_turn returned _ { site.load returned _ }
 }
 
 claim before handovers.save_handover inside db.change {
-  has_turn() and after access.take_turn returned _ {
+  has_turn() and after turns.take_turn returned _ {
     handovers.load_claim returned _ and claims.load_bands returned _
   }
 }
@@ -167,27 +168,15 @@ pub fn main() {
     fail config.invalid("ADMIN_TOKEN", "it's under 16 bytes, so it could be guessed")
   }
 
-  // A write may be queued behind the largest rack of every busy engineer. Sixteen of those take
-  // most of the usual 30 s.
-  time_limit = 2m
-  http_config = http.Config { max_body: 65_536, staff_role: Int(Role.coordinator), time_limit }
+  http_config = http.Config {
+    max_body: 65_536,
+    staff_role: Int(Role.coordinator),
+    time_limit: turns.max_wait,
+  }
 
   // Check the settings first, since a migration can't be undone.
   http_config.validate(host)
-
-  // Writes to the site take turns, by `access.take_turn`. Each has to see what was saved while it
-  // waited, which a serializable transaction wouldn't.
-  var opened = db.open_from_settings(db.all_read_committed())
-  opened.acquire_timeout = time_limit
-
-  // A write keeps its connection while it waits. This leaves some for reads behind 16 engineers.
-  if settings.int("SQL_POOL", 1) is none { opened.set_max_connections(24) }
-
-  // A write is only run again after a conflict that turns don't cover, as with another program's.
-  opened.max_attempts = 100
-
-  // The database hears nothing from a rack while it's being placed.
-  opened.idle_transaction_timeout = racks.max_placing_time
+  var opened = turns.open_database()
   opened.migrate<database.Migrations>()
 
   // Up to four cores serve requests. They share what's created above, and the database's

@@ -9,6 +9,7 @@ import ./claims { Claim, max_claims }
 import ./placing { Mic, Noise, Unplaced }
 import ./site
 import ./spectrum { Khz, Site }
+import ./turns
 
 // On a full site, placing can take longer than a request's usual 250 ms. It can't move to another
 // thread, since it's in a transaction.
@@ -30,7 +31,7 @@ data Rack is Json { mics: Mics, avoid: Avoid = [], replaces: ClaimIds = [] }
 data Granted is Json { claims: List<Claim> }
 
 fn request_rack(engineer: StageEngineer, edit tx: Tx, rack: Rack) -> Created<Granted> {
-  claim never uses Db except [access.take_turn, plan, save_rack]
+  claim never uses Db except [turns.take_turn, plan, save_rack]
 
   // What's saved is this rack's plan for this stage, and it's saved whenever there is one.
   claim before save_rack(_, _, saved, frequencies) {
@@ -47,7 +48,7 @@ fn request_rack(engineer: StageEngineer, edit tx: Tx, rack: Rack) -> Created<Gra
 
   claim if save_rack returned _ { succeeds }
 
-  access.take_turn(edit tx)
+  turns.take_turn(edit tx)
   frequencies = plan(edit tx, engineer.viewer(), rack)
   Created(Granted { claims: save_rack(edit tx, engineer, rack, frequencies) })
 }

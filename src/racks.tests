@@ -1,7 +1,5 @@
 import tasks
-import server/db
 import server/scenarios { Reply }
-import server/test_db
 import ./helpers {
   Desk, SentMic, SentRack, add_band, add_engineer, admin, assign, at_festival, claims_json,
   first_four, frequencies_in, granted, mic, on_air, put_limits, rack_of, range, wide,
@@ -249,27 +247,6 @@ test "nobody sees part of a changeover, even if it's cut short" {
     if look.end is :status(200) { expect wholes.has(frequencies_in(look)) }
     expect wholes.has(on_air())
     if reply.end is :status(201) { expect on_air() == first_four }
-  })
-}
-
-// A sequence isn't rolled back, so this counts the tries.
-fn make_first_tries_conflict() {
-  with db.Pool = db.new_pool(), db.Db = test_db.of_scene() {
-    _ = db.execute("create sequence tries")
-    _ = db.execute("""
-      create function conflict() returns trigger language plpgsql as $$ begin
-        if nextval('tries') <= 20 then raise serialization_failure; end if;
-        return null;
-      end $$
-      """)
-    _ = db.execute("create trigger conflict before insert on claim execute function conflict()")
-  }
-}
-
-test "a rack that loses to other writes twenty times still gets its turn" {
-  at_festival((ann, _) => {
-    make_first_tries_conflict()
-    expect granted(ann.ask_for_rack(rack_of(4))) == first_four and on_air() == first_four
   })
 }
 

@@ -6,6 +6,7 @@ import server/row
 import server/verbs { Verbs }
 import ./access { ActingCoordinator, Coordinator, Login }
 import ./spectrum { Limits, Site }
+import ./turns
 
 pub fn add_routes(edit router: http.Router<Login>) {
   router.query("GET /limits", show_limits)
@@ -34,7 +35,7 @@ fn show_limits(_: SignedIn<Login>, edit tx: Tx) -> Limits { load_limits(edit tx)
 fn set_limits(acting: ActingCoordinator, edit tx: Tx, limits: Limits) -> Limits {
   // Unless the database fails, limits are only refused if the active claims would break them.
   claim if save_limits(limits: limits) never called
-      and access.take_turn never failed
+      and turns.take_turn never failed
       and load never failed {
     last load returned current and not spectrum.is_clean(current.carriers, limits)
   }
@@ -46,7 +47,7 @@ fn set_limits(acting: ActingCoordinator, edit tx: Tx, limits: Limits) -> Limits 
 
   claim if save_limits returned _ { succeeds }
 
-  access.take_turn(edit tx)
+  turns.take_turn(edit tx)
   if Site { ..load(edit tx), limits }.find_misfit() is some(khz) {
     fail error.conflict("the claim at {khz} kHz would break those limits", code: "claims_conflict")
   }

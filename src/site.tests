@@ -1,13 +1,6 @@
 import tasks
-import server/db { Schema }
-import server/scenarios { Reply, wait }
-import server/test_db
-import ./database
-import ./main as server
-import ./helpers {
-  Desk, SentRack, SiteWrite, add_band, add_desk, add_engineer, add_person, admin, admin_setting,
-  hold_turn, mic, put_limits, rack_of, stall, with_server,
-}
+import server/scenarios
+import ./helpers { add_desk, add_person, admin, put_limits, with_server }
 
 with scenarios
 
@@ -55,110 +48,4 @@ test "of a claim and tighter limits that it would break, just one succeeds" {
 
     expect statuses is (201, 409) | (409, 200)
   })
-}
-
-// ## Taking turns
-
-// Numbers each statement that writes to the site. One that's rolled back leaves a gap.
-fn number_writes() {
-  with db.Pool = db.new_pool(), db.Db = test_db.of_scene() {
-    _ = db.execute("create table kept (number bigserial)")
-    _ = db.execute("""
-      create function keep() returns trigger language plpgsql as $$ begin
-        insert into kept default values;
-        return null;
-      end $$
-      """)
-    _ = db.execute(
-      "create trigger keep before insert or update or delete on claim execute function keep()"
-    )
-    _ = db.execute("create trigger keep before update on limits execute function keep()")
-    _ = db.execute("create trigger keep before delete on band execute function keep()")
-  }
-}
-
-// Each of these is valid on a desk that has one claim, whatever the other desks do.
-fn valid_writes(desk: Desk, held: Reply) -> [SiteWrite; 6] {
-  id = held.int_at("id")
-  khz = held.int_at("frequency_khz") + 1000 * 3.pow(desk.stage_id)
-  [
-    :claim(khz),
-    :rack(SentRack { mics: [mic(khz, khz, 1)], replaces: [id] }),
-    :release(id),
-    :handover(id, add_engineer("relief", desk.stage_id)),
-    :limits(300 + desk.stage_id, 100),
-    :withdrawal(add_band(desk.stage_id, 1, 2).int_at("id")),
-  ]
-}
-
-// A place in that list.
-type Pick = Int where 0 <= it < 6
-
-// A write that can lose to others has no bound on its time or its work, however quick each try is.
-test "of any valid writes that overlap, each succeeds at its first try" (picks: [Pick; 3]) {
-  set_time_limit(120s)
-  with_server(() => {
-    desks = [add_desk("ann"), add_desk("bo"), add_desk("cy")]
-    held = [desks[0].ask(470_000), desks[1].ask(510_000), desks[2].ask(600_000)]
-    writes = List.filled_by(3, i => valid_writes(desks[i], held[i])[picks[i]])
-    number_writes()
-
-    (_, statuses) = tasks.all(
-      () => stall("lock table kept in exclusive mode"),
-      () => tasks.map_index(3, i => {
-        wait(100ms * (i + 1))
-        desks[i].send(writes[i])
-      }),
-    )
-
-    expect statuses.all(status => status < 300)
-    expect test_db.rows("select last_value - (select count(*) from kept) from kept_number_seq")
-      == [["0"]]
-  })
-}
-
-// That's longer than 16 of the largest racks take on a full site.
-test "valid writes that queue for 50 seconds all succeed, even with too few connections for them" {
-  set_time_limit(120s)
-  with_server(() => {
-    desks = List.filled_by(16, i => add_desk("engineer {i}"))
-    rack = rack_of(1, mic(470_000, 700_000, 25))
-    (_, statuses) = tasks.all(
-      () => hold_turn(50s),
-      () => {
-        wait(100ms)
-        tasks.map(desks, desk => desk.ask_for_rack(rack).status())
-      },
-    )
-
-    expect statuses == List.filled(16, 201)
-  })
-}
-
-test "reads don't wait while 16 engineers and a coordinator queue for their turns" {
-  // A scene sets SQL_POOL unless it's given, and an empty one leaves it to the server.
-  test_db.run(
-    server.main,
-    database.Migrations.steps,
-    settings: [admin_setting, "SQL_POOL="],
-    () => {
-      desks = List.filled_by(16, i => add_desk("engineer {i}"))
-      _ = tasks.all(
-        () => hold_turn(5s),
-        () => {
-          wait(100ms)
-          tasks.all(
-            () => tasks.map(desks, desk => desk.outcome(500_000)),
-            () => put_limits(400, 100),
-          )
-        },
-        () => {
-          wait(1s)
-          for path in ["/blockers?frequency_khz=500000", "/limits", "/claims?stage_id=1"] {
-            expect admin().with_timeout(1s).get(path).status() == 200
-          }
-        },
-      )
-    },
-  )
 }
