@@ -1,5 +1,11 @@
-// Who is calling, and which rows they may reach. A statement can only take a table from one of
-// these functions, so a handler can't forget the rule.
+// Who is calling, which rows they may reach, and the locks that keep that true until they commit. A
+// statement can only take a table from one of these functions, so a handler can't forget the rule.
+//
+// - `visible_…` is what a caller sees on all of their stages, and `…_of_stage` is what one stage
+//   has. Both are read-only.
+// - `all_…` covers every stage, and `…_to_…` is for the write that it names. The claims and the
+//   limits can only be written in that second way.
+// - `hold_…` checks a permission and locks it, so that ending it has to wait for the commit.
 
 import error
 import json { Json }
@@ -105,7 +111,7 @@ pub StageViewer is verbs.Caller<Login> {
   may_write = false
 
   fn admit(take by: MaybeStaff<Login>, given: OnStage, edit tx: Tx) -> StageViewer {
-    if tx.one<Int>("select id from {visible_stages(by)} where id = {given.stage_id}") is none {
+    if tx.one<Int>(select_visible_stage(by, given.stage_id)) is none {
       fail if by.staff is none { not_on_crew() } else { error.not_found() }
     }
 
@@ -116,6 +122,18 @@ pub StageViewer is verbs.Caller<Login> {
 pub fn StageEngineer.viewer(self) -> StageViewer { StageViewer { stage_id: @stage_id } }
 
 pub fn view_stage(_: Coordinator, stage_id: Int) -> StageViewer { StageViewer { stage_id } }
+
+// Someone who may release claims until their transaction ends. A coordinator may release any, and
+// an engineer those of the stages that were held.
+pub check Releaser { is_coordinator: Bool, held_stages: List<Int> }
+
+pub fn hold_releaser(edit tx: Tx, user: MaybeStaff<Login>) -> Releaser {
+  hold_token(edit tx, user.caller.id)
+  Releaser {
+    is_coordinator: user.staff is not none,
+    held_stages: hold_stages(edit tx, user.caller),
+  }
+}
 
 // ## Accounts
 
@@ -184,6 +202,11 @@ pub fn visible_stages(user: MaybeStaff<Login>) -> sql.Rows<Stages> {
     .read_only()
 }
 
+// Asks whether a caller sees a stage. It gives the stage's id if they do, and otherwise no row.
+pub fn select_visible_stage(user: MaybeStaff<Login>, stage_id: Int) -> sql.Statement<Int> {
+  "select id from {visible_stages(user)} where id = {stage_id}"
+}
+
 pub fn all_assignments(_: Coordinator) -> sql.Writable<Assignments, sql.Everyone> {
   Assignments.rows()
 }
@@ -204,7 +227,7 @@ pub fn visible_bands(user: MaybeStaff<Login>) -> sql.Rows<Bands> {
   Bands.rows().where("stage_id in (select stage.id from {visible_stages(user)})").read_only()
 }
 
-pub fn stage_bands(viewer: StageViewer) -> sql.Rows<Bands> {
+pub fn bands_of_stage(viewer: StageViewer) -> sql.Rows<Bands> {
   Bands.rows().where("stage_id = {viewer.stage_id}").read_only()
 }
 
@@ -235,31 +258,26 @@ pub Claims is row_ids.Table {
 
 pub fn all_claims(_: Coordinator) -> sql.Rows<Claims> { Claims.rows().read_only() }
 
-pub fn claims_to_hand_over(_: Coordinator) -> sql.Writable<Claims, sql.Everyone> { Claims.rows() }
-
-pub fn viewed_claims(viewer: StageViewer) -> sql.Rows<Claims> {
-  Claims.rows().where("stage_id = {viewer.stage_id}").read_only()
-}
-
-pub fn stage_claims(engineer: StageEngineer) -> sql.Writable<Claims, sql.Everyone> {
-  Claims.rows().restrict_to("stage_id = {engineer.stage_id}")
-}
-
 pub fn visible_claims(user: MaybeStaff<Login>) -> sql.Rows<Claims> {
   Claims.rows().where("stage_id in (select stage.id from {visible_stages(user)})").read_only()
 }
 
-pub fn releasable_claims(
-  edit tx: Tx,
-  user: MaybeStaff<Login>,
-) -> sql.Writable<Claims, sql.Everyone> {
-  hold_token(edit tx, user.caller.id)
-  held = hold_stages(edit tx, user.caller)
-  if user.staff is not none { return Claims.rows() }
-
-  // A stage that they join from now on isn't held, so they could leave it again before the commit.
-  Claims.rows().where("stage_id = any({held})")
+pub fn claims_of_stage(viewer: StageViewer) -> sql.Rows<Claims> {
+  Claims.rows().where("stage_id = {viewer.stage_id}").read_only()
 }
+
+pub fn claims_to_add_or_replace(engineer: StageEngineer) -> sql.Writable<Claims, sql.Everyone> {
+  Claims.rows().restrict_to("stage_id = {engineer.stage_id}")
+}
+
+pub fn claims_to_release(releaser: Releaser) -> sql.Writable<Claims, sql.Everyone> {
+  if releaser.is_coordinator { return Claims.rows() }
+
+  // A stage that they've joined since isn't held, so they could leave it again before the commit.
+  Claims.rows().where("stage_id = any({releaser.held_stages})")
+}
+
+pub fn claims_to_hand_over(_: Coordinator) -> sql.Writable<Claims, sql.Everyone> { Claims.rows() }
 
 // A check needs every stage's frequencies, whoever is asking, but not whose they are.
 pub fn all_carriers(edit tx: Tx) -> List<Khz> {

@@ -25,7 +25,7 @@ fn list_bands(
   stage_id: Int,
   paging: Paging,
 ) -> Page<ApprovedBand> {
-  stages.check_exists(edit tx, access.visible_stages(user), stage_id)
+  _ = error.found(tx.one<Int>(access.select_visible_stage(user, stage_id)))
   bands = access.visible_bands(user).where("stage_id = {stage_id}")
   tx.page<ApprovedBand>(bands, "low_khz, id", paging.page())
 }
@@ -39,7 +39,7 @@ fn approve(
   new: NewBand,
 ) -> Created<ApprovedBand> {
   error.check(new.low_khz <= new.high_khz, "low_khz can't be above high_khz")
-  stages.check_exists(edit tx, access.all_stages(acting.coordinator), stage_id)
+  stages.check_exists(edit tx, acting.coordinator, stage_id)
   band = tx.execute_one<ApprovedBand>("""
     insert into {access.all_bands(acting.coordinator)} (stage_id, low_khz, high_khz)
     values ({stage_id}, {new.low_khz}, {new.high_khz})

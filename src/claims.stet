@@ -52,9 +52,7 @@ fn list_claims(
   check_query_names(request)
   var rows = access.visible_claims(user)
   if filter.stage_id is some(stage_id) {
-    _ = error.found(
-      db.one<Int>("select id from {access.visible_stages(user)} where id = {stage_id}")
-    )
+    _ = error.found(db.one<Int>(access.select_visible_stage(user, stage_id)))
     rows = rows.where("stage_id = {stage_id}")
   }
 
@@ -119,12 +117,12 @@ fn request_claim(engineer: StageEngineer, edit tx: Tx, new: NewClaim) -> Created
 }
 
 pub fn load_bands(edit tx: Tx, viewer: StageViewer) -> List<Band> {
-  tx.all<Band>("select low_khz, high_khz from {access.stage_bands(viewer)}")
+  tx.all<Band>("select low_khz, high_khz from {access.bands_of_stage(viewer)}")
 }
 
 fn save_claim(edit tx: Tx, engineer: StageEngineer, frequency_khz: Khz, label: Label?) -> Claim {
   row.required(tx.execute_one<Claim>("""
-    insert into {access.stage_claims(engineer)} (stage_id, engineer_id, frequency_khz, label)
+    insert into {access.claims_to_add_or_replace(engineer)} (stage_id, engineer_id, frequency_khz, label)
     values ({engineer.stage_id}, {engineer.id}, {frequency_khz}, {label}) returning *
     """))
 }
@@ -143,7 +141,7 @@ fn refused(refusal: Refusal) -> error.Error {
 fn release(user: MaybeStaff<Login>, edit tx: Tx, id: Int) {
   claim before Db.write { turns.take_turn returned _ }
 
-  claims = access.releasable_claims(edit tx, user)
+  releaser = access.hold_releaser(edit tx, user)
   turns.take_turn(edit tx)
-  tx.must_change("delete from {claims} where id = {id}")
+  tx.must_change("delete from {access.claims_to_release(releaser)} where id = {id}")
 }

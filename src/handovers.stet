@@ -84,7 +84,7 @@ fn load_claim(edit tx: Tx, coordinator: Coordinator, id: Int) -> Claim {
 }
 
 fn check_exists(edit tx: Tx, coordinator: Coordinator, to: Successor) {
-  stages.check_exists(edit tx, access.all_stages(coordinator), to.stage_id)
+  stages.check_exists(edit tx, coordinator, to.stage_id)
   _ = error.found(tx.find<Account>(access.all_accounts(coordinator), to.engineer_id))
 }
 

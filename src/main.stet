@@ -124,8 +124,8 @@ claim before Db.write inside db.change { access.hold_token returned _ }
 
 // Of the functions that write, no others can get a table in which to change the claims or the
 // limits.
-claim never uses access.stage_claims except [claims.save_claim, racks.save_rack]
-claim never uses access.releasable_claims except [claims.release]
+claim never uses access.claims_to_add_or_replace except [claims.save_claim, racks.save_rack]
+claim never uses access.claims_to_release except [claims.release]
 claim never uses access.claims_to_hand_over except [handovers.save_handover]
 claim never uses access.limits_to_set except [site.save_limits]
 

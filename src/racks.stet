@@ -55,7 +55,7 @@ fn request_rack(engineer: StageEngineer, edit tx: Tx, rack: Rack) -> Created<Gra
 
 // Exchanges the replaced claims for new ones, and returns those in the order listed.
 fn save_rack(edit tx: Tx, engineer: StageEngineer, rack: Rack, frequencies: [Khz]) -> List<Claim> {
-  held = access.stage_claims(engineer)
+  held = access.claims_to_add_or_replace(engineer)
   labels = rack.mics.map(mic => mic.label)
   tx.execute("delete from {held} where id = any({rack.replaces})")
   saved = tx.execute_all<Claim>("""
@@ -130,7 +130,7 @@ fn plan(edit tx: Tx, viewer: StageViewer, rack: Rack) -> List<Khz> {
 // Another stage's claim gets 404, as if it didn't exist.
 fn load_replaced(edit tx: Tx, viewer: StageViewer, ids: [Int]) -> List<Khz> {
   found =
-    tx.all<Khz>("select frequency_khz from {access.viewed_claims(viewer)} where id = any({ids})")
+    tx.all<Khz>("select frequency_khz from {access.claims_of_stage(viewer)} where id = any({ids})")
   if found.size != ids.size { fail error.not_found() }
   found
 }

@@ -20,9 +20,9 @@ pub fn add_routes(edit router: http.Router<Login>) {
 
 data Stage is Json, Row { id: Id<Stages>, name: Text }
 
-// Fails with 404 unless the stage is one of these.
-pub fn check_exists(edit tx: Tx, stages: any sql.Readable, id: Int) {
-  _ = error.found(tx.find<Stage>(stages, id))
+// Fails with 404 if there's no such stage.
+pub fn check_exists(edit tx: Tx, coordinator: Coordinator, id: Int) {
+  _ = error.found(tx.find<Stage>(access.all_stages(coordinator), id))
 }
 
 fn list_stages(user: MaybeStaff<Login>, paging: Paging) -> Page<Stage> {
@@ -46,12 +46,12 @@ fn list_engineers(
   stage_id: Int,
   paging: Paging,
 ) -> Page<Account> {
-  check_exists(edit tx, access.all_stages(coordinator), stage_id)
+  check_exists(edit tx, coordinator, stage_id)
   tx.page<Account>(access.engineers_of(coordinator, stage_id), "id", paging.page())
 }
 
 fn assign(acting: ActingCoordinator, edit tx: Tx, stage_id: Int, engineer_id: Int) {
-  check_exists(edit tx, access.all_stages(acting.coordinator), stage_id)
+  check_exists(edit tx, acting.coordinator, stage_id)
   account = error.found(tx.find<Account>(access.all_accounts(acting.coordinator), engineer_id))
   if account.role != :engineer {
     fail error.conflict("only an engineer can work a stage", code: "not_an_engineer")
