@@ -5,9 +5,9 @@ import sql { Row }
 import server/db { Db, Page, Tx }
 import server/http { Created, MaybeStaff }
 import server/verbs { Verbs }
-import ./access { ActingCoordinator, Coordinator, Login }
+import ./access { ActingCoordinator, Login, StageViewer }
 import ./inputs { Paging }
-import ./spectrum { Khz }
+import ./spectrum { Band, Khz }
 import ./stages
 import ./turns
 
@@ -15,6 +15,10 @@ pub fn add_routes(edit router: http.Router<Login>) {
   router.query("GET /stages/:stage_id/bands", list_bands)
   router.change("POST /stages/:stage_id/bands", approve)
   router.change("DELETE /stages/:stage_id/bands/:id", withdraw)
+}
+
+pub fn load(edit tx: Tx, viewer: StageViewer) -> List<Band> {
+  tx.all<Band>("select low_khz, high_khz from {access.bands_of_stage(viewer)}")
 }
 
 data ApprovedBand is Json, Row { id: Int, stage_id: Int, low_khz: Khz, high_khz: Khz }

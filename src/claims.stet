@@ -8,10 +8,11 @@ import server/http { Created, MaybeStaff }
 import server/row
 import server/row_ids { Id }
 import server/verbs { Verbs }
-import ./access { Claims, Login, StageEngineer, StageViewer }
+import ./access { Claims, Login, StageEngineer }
+import ./bands
 import ./inputs { Label, Paging }
 import ./site
-import ./spectrum { Band, Khz, Refusal }
+import ./spectrum { Khz, Refusal }
 import ./turns
 
 // This quota bounds the work of a check. With a margin of just 10 kHz, so many carriers would need
@@ -74,7 +75,7 @@ data NewClaim is Json { frequency_khz: Khz, label: Label? }
 
 fn request_claim(engineer: StageEngineer, edit tx: Tx, new: NewClaim) -> Created<Claim> {
   // A refusal can't say whose claims are in the way, since this only reads their frequencies.
-  claim never uses Db except [turns.take_turn, site.load, load_bands, save_claim]
+  claim never uses Db except [turns.take_turn, site.load, bands.load, save_claim]
 
   // What's saved is what was asked for, and only while the site is under the quota in README.md.
   claim before save_claim(_, _, khz, label) {
@@ -88,10 +89,10 @@ fn request_claim(engineer: StageEngineer, edit tx: Tx, new: NewClaim) -> Created
   claim if save_claim never called
       and turns.take_turn never failed
       and site.load never failed
-      and load_bands never failed {
+      and bands.load never failed {
     last site.load returned current
-      and last load_bands returned bands
-      and not (spectrum.is_in_band(bands, new.frequency_khz)
+      and last bands.load returned approved
+      and not (spectrum.is_in_band(approved, new.frequency_khz)
         and spectrum.is_clean(current.carriers + [new.frequency_khz], current.limits)
         and current.carriers.size < 500)
   }
@@ -107,17 +108,13 @@ fn request_claim(engineer: StageEngineer, edit tx: Tx, new: NewClaim) -> Created
 
   turns.take_turn(edit tx)
   current = site.load(edit tx)
-  bands = load_bands(edit tx, engineer.viewer())
-  if current.refusal(bands, new.frequency_khz) is some(refusal) { fail refused(refusal) }
+  approved = bands.load(edit tx, engineer.viewer())
+  if current.refusal(approved, new.frequency_khz) is some(refusal) { fail refused(refusal) }
   if current.carriers.size >= max_claims {
     fail error.conflict("the site already has {max_claims} active claims", code: "site_full")
   }
 
   Created(save_claim(edit tx, engineer, new.frequency_khz, new.label))
-}
-
-pub fn load_bands(edit tx: Tx, viewer: StageViewer) -> List<Band> {
-  tx.all<Band>("select low_khz, high_khz from {access.bands_of_stage(viewer)}")
 }
 
 fn save_claim(edit tx: Tx, engineer: StageEngineer, frequency_khz: Khz, label: Label?) -> Claim {

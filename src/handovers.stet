@@ -7,6 +7,7 @@ import server/row
 import server/verbs { Verbs }
 import ./access { ActingCoordinator, Coordinator, Login }
 import ./accounts { Account }
+import ./bands
 import ./claims { Claim }
 import ./spectrum
 import ./stages
@@ -44,14 +45,14 @@ fn hand_over(acting: ActingCoordinator, edit tx: Tx, id: Int, to: Successor) -> 
       and check_exists never failed
       and access.hold_assignment never failed
       and turns.take_turn never failed
-      and claims.load_bands never failed {
+      and bands.load never failed {
     (last access.hold_assignment(_, _, stage_id, engineer_id) returned false
         and stage_id == to.stage_id
         and engineer_id == to.engineer_id)
       or (last load_claim returned held
-        and last claims.load_bands(_, viewer) returned bands
+        and last bands.load(_, viewer) returned approved
         and viewer.stage_id == to.stage_id
-        and not spectrum.is_in_band(bands, held.frequency_khz))
+        and not spectrum.is_in_band(approved, held.frequency_khz))
   }
 
   // Its one write is the update, so it doesn't release the claim or add another.
@@ -68,8 +69,8 @@ fn hand_over(acting: ActingCoordinator, edit tx: Tx, id: Int, to: Successor) -> 
     fail error.conflict("that account isn't one of that stage's engineers", code: "not_on_crew")
   }
 
-  bands = claims.load_bands(edit tx, access.view_stage(coordinator, to.stage_id))
-  if not bands.any(band => band.low_khz <= held.frequency_khz <= band.high_khz) {
+  approved = bands.load(edit tx, access.view_stage(coordinator, to.stage_id))
+  if not spectrum.covers(approved, held.frequency_khz) {
     fail error.conflict(
       "{held.frequency_khz} kHz isn't in a band approved for that stage",
       code: "out_of_band",

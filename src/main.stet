@@ -25,7 +25,7 @@ import ./turns
 
 // A claim is only saved if it's in one of the bands that the same transaction read for its stage.
 claim before claims.save_claim(_, engineer, khz) inside db.change {
-  last claims.load_bands(_, asker) returned approved
+  last bands.load(_, asker) returned approved
     and asker.stage_id == engineer.stage_id
     and spectrum.is_in_band(approved, khz)
 }
@@ -41,7 +41,7 @@ claim before claims.save_claim(_, _, khz) inside db.change {
 // The same goes for all of a rack's frequencies together, once the claims that it replaces are
 // gone.
 claim before racks.save_rack(_, engineer, _, frequencies) inside db.change {
-  last claims.load_bands(_, asker) returned approved
+  last bands.load(_, asker) returned approved
     and asker.stage_id == engineer.stage_id
     and every khz in frequencies { spectrum.is_in_band(approved, khz) }
 }
@@ -61,7 +61,7 @@ claim before racks.save_rack(_, engineer, rack, frequencies) inside db.change {
 claim before handovers.save_handover(_, _, id, to) inside db.change {
   last handovers.load_claim(_, _, loaded) returned held
     and loaded == id
-    and last claims.load_bands(_, viewer) returned approved
+    and last bands.load(_, viewer) returned approved
     and viewer.stage_id == to.stage_id
     and spectrum.is_in_band(approved, held.frequency_khz)
 }
@@ -99,13 +99,12 @@ claim before site.save_limits inside db.change { racks.save_rack never called }
 spec fn has_turn() -> Bool { turns.take_turn returned _ }
 
 claim before claims.save_claim inside db.change {
-  has_turn()
-    and after turns.take_turn returned _ { site.load returned _ and claims.load_bands returned _ }
+  has_turn() and after turns.take_turn returned _ { site.load returned _ and bands.load returned _ }
 }
 
 claim before racks.save_rack inside db.change {
   has_turn() and after turns.take_turn returned _ {
-    site.load returned _ and claims.load_bands returned _ and racks.load_replaced returned _
+    site.load returned _ and bands.load returned _ and racks.load_replaced returned _
   }
 }
 
@@ -115,7 +114,7 @@ claim before site.save_limits inside db.change {
 
 claim before handovers.save_handover inside db.change {
   has_turn() and after turns.take_turn returned _ {
-    handovers.load_claim returned _ and claims.load_bands returned _
+    handovers.load_claim returned _ and bands.load returned _
   }
 }
 

@@ -5,6 +5,7 @@ import server/db { Db, Tx }
 import server/http { Created }
 import server/verbs { Verbs }
 import ./access { Login, StageEngineer, StageViewer }
+import ./bands
 import ./claims { Claim, max_claims }
 import ./placing { Mic, Noise, Unplaced }
 import ./site
@@ -87,16 +88,16 @@ fn preview(viewer: StageViewer, edit tx: Tx, rack: Rack) -> Preview {
 // Returns the frequencies that the rack would get, in the order listed, or fails with its refusal.
 fn plan(edit tx: Tx, viewer: StageViewer, rack: Rack) -> List<Khz> {
   // A refusal can't say whose claims are in the way, since this only reads their frequencies.
-  claim never uses Db except [load_replaced, site.load, claims.load_bands]
+  claim never uses Db except [load_replaced, site.load, bands.load]
 
   // The microphones are placed on all that was read, and only if the site would be within its
   // quota.
-  claim before placing.place(rest, bands, mics, avoid) {
+  claim before placing.place(rest, given, mics, avoid) {
     last site.load returned current
       and last load_replaced returned replaced
-      and last claims.load_bands returned approved
+      and last bands.load returned approved
       and rest == current.without(replaced)
-      and bands == approved
+      and given == approved
       and mics == rack.mics
       and avoid == rack.avoid
       and rest.carriers.size + mics.size <= 500
@@ -111,7 +112,7 @@ fn plan(edit tx: Tx, viewer: StageViewer, rack: Rack) -> List<Khz> {
   claim if placing.place never called
       and load_replaced never failed
       and site.load never failed
-      and claims.load_bands never failed {
+      and bands.load never failed {
     last site.load returned current
       and last load_replaced returned replaced
       and current.without(replaced).carriers.size + rack.mics.size > 500
@@ -123,8 +124,8 @@ fn plan(edit tx: Tx, viewer: StageViewer, rack: Rack) -> List<Khz> {
     fail error.conflict("the site would have over {max_claims} active claims", code: "site_full")
   }
 
-  bands = claims.load_bands(edit tx, viewer)
-  placing.place(rest, bands, rack.mics, rack.avoid) catch e { fail refused(e) }
+  approved = bands.load(edit tx, viewer)
+  placing.place(rest, approved, rack.mics, rack.avoid) catch e { fail refused(e) }
 }
 
 // Another stage's claim gets 404, as if it didn't exist.

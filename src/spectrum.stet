@@ -278,6 +278,13 @@ pub proof fn releasing_blockers_frees(
 
 pub type Refusal = out_of_band | too_close | intermodulation
 
+// Returns whether one of the bands has this frequency.
+pub fn covers(bands: [Band], khz: Khz) -> Bool {
+  claim result == is_in_band(bands, khz)
+
+  bands.any(band => band.low_khz <= khz <= band.high_khz)
+}
+
 // Returns why a stage that has these bands can't have this frequency, or none if it can.
 pub fn Site.refusal(self, bands: [Band], newcomer: Khz) -> Refusal? {
   claim (result is :out_of_band) == not is_in_band(bands, newcomer)
@@ -291,7 +298,7 @@ pub fn Site.refusal(self, bands: [Band], newcomer: Khz) -> Refusal? {
     (result is none) == (is_in_band(bands, newcomer) and is_clean(@carriers + [newcomer], @limits))
   }
 
-  if not bands.any(band => band.low_khz <= newcomer <= band.high_khz) { return :out_of_band }
+  if not covers(bands, newcomer) { return :out_of_band }
   conflicts = @conflicts(newcomer)
   if not conflicts.too_close.is_empty() { return :too_close }
   if not conflicts.hits.is_empty() { return :intermodulation }
