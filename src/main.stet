@@ -19,104 +19,89 @@ import ./handovers
 import ./racks
 import ./retries
 import ./site
-import ./spectrum
+import ./spectrum { Khz }
 import ./stages
 import ./turns
 
-// A claim is only saved if it's in one of the bands that the same transaction read for its stage.
-claim before claims.save_claim(_, engineer, khz) inside db.change {
-  last bands.load(_, asker) returned approved
-    and asker.stage_id == engineer.stage_id
-    and spectrum.is_in_band(approved, khz)
+// ## One kind of save at a time
+
+// A transaction saves single claims, racks or the limits, and never two of those kinds.
+claim before claims.save_claim inside db.change {
+  racks.save_rack never called and site.save_limits never called
 }
 
-// It keeps the site clean, as that transaction read it.
-claim before claims.save_claim(_, _, khz) inside db.change {
-  last site.load returned current
+claim before racks.save_rack inside db.change {
+  claims.save_claim never called and site.save_limits never called
+}
+
+claim before site.save_limits inside db.change {
+  claims.save_claim never called and racks.save_rack never called
+}
+
+// ## What guards each save
+
+// The site was read during the transaction's turn, so no other write can have changed it since.
+spec fn has_fresh_site() -> Bool {
+  turns.take_turn returned _ and after turns.take_turn returned _ { site.load returned _ }
+}
+
+// The bands that were last read are this stage's, and were read during the turn. Each of the
+// frequencies is in one of them.
+spec fn has_bands_for(stage_id: Int, frequencies: [Khz]) -> Bool {
+  turns.take_turn returned _
+    and after turns.take_turn returned _ { bands.load returned _ }
+    and last bands.load(_, viewer) returned approved
+    and viewer.stage_id == stage_id
+    and every khz in frequencies { spectrum.is_in_band(approved, khz) }
+}
+
+// A claim is only saved if it's in band, and keeps the site clean. Two can't rely on one read.
+claim before claims.save_claim(_, engineer, khz) inside db.change {
+  has_fresh_site()
+    and after claims.save_claim returned _ { site.load returned _ }
+    and has_bands_for(engineer.stage_id, [khz])
+    and last site.load returned current
     and if spectrum.is_clean(current.carriers, current.limits) {
       spectrum.is_clean(current.carriers + [khz], current.limits)
     }
 }
 
 // The same goes for all of a rack's frequencies together, once the claims that it replaces are
-// gone.
-claim before racks.save_rack(_, engineer, _, frequencies) inside db.change {
-  last bands.load(_, asker) returned approved
-    and asker.stage_id == engineer.stage_id
-    and every khz in frequencies { spectrum.is_in_band(approved, khz) }
-}
-
+// gone. Those are read during the turn too.
 claim before racks.save_rack(_, engineer, rack, frequencies) inside db.change {
-  last site.load returned current
-    and last racks.load_replaced(_, asker, ids) returned replaced
-    and asker.stage_id == engineer.stage_id
+  has_fresh_site()
+    and after racks.save_rack returned _ { site.load returned _ }
+    and has_bands_for(engineer.stage_id, frequencies)
+    and after turns.take_turn returned _ { racks.load_replaced returned _ }
+    and last racks.load_replaced(_, viewer, ids) returned replaced
+    and viewer.stage_id == engineer.stage_id
     and ids == rack.replaces
+    and last site.load returned current
     and if spectrum.is_clean(current.carriers, current.limits) {
       spectrum.is_clean(current.without(replaced).carriers + frequencies, current.limits)
     }
 }
 
-// A claim is only handed to a stage that has a band for it, as that transaction read them, and to
-// an engineer whom it found on that stage's crew.
-claim before handovers.save_handover(_, _, id, to) inside db.change {
-  last handovers.load_claim(_, _, loaded) returned held
-    and loaded == id
-    and last bands.load(_, viewer) returned approved
-    and viewer.stage_id == to.stage_id
-    and spectrum.is_in_band(approved, held.frequency_khz)
+// Limits are only saved if the carriers keep to them.
+claim before site.save_limits(_, _, limits) inside db.change {
+  has_fresh_site()
+    and last site.load returned current
+    and spectrum.is_clean(current.carriers, limits)
 }
 
-claim before handovers.save_handover(_, _, _, to) inside db.change {
-  last access.hold_assignment(_, _, stage_id, engineer_id) returned true
+// A claim that was read during the turn is only handed to a stage that has a band for it, and to an
+// engineer who was found on that stage's crew.
+claim before handovers.save_handover(_, _, id, to) inside db.change {
+  after turns.take_turn returned _ { handovers.load_claim returned _ }
+    and last handovers.load_claim(_, _, loaded) returned held
+    and loaded == id
+    and has_bands_for(to.stage_id, [held.frequency_khz])
+    and last access.hold_assignment(_, _, stage_id, engineer_id) returned true
     and stage_id == to.stage_id
     and engineer_id == to.engineer_id
 }
 
-// Limits are only saved if the carriers that the same transaction read keep to them.
-claim before site.save_limits(_, _, limits) inside db.change {
-  last site.load returned current and spectrum.is_clean(current.carriers, limits)
-}
-
-// What was read isn't stale, so two saves can't both rely on one read. A transaction adds claims or
-// sets the limits, but not both, and it reads the site again between one claim and the next.
-claim before claims.save_claim inside db.change {
-  site.save_limits never called and after claims.save_claim returned _ { site.load returned _ }
-}
-
-claim before site.save_limits inside db.change { claims.save_claim never called }
-
-// Nor does one that saves a rack set the limits or add a single claim, or rely on one read twice.
-claim before racks.save_rack inside db.change {
-  site.save_limits never called
-    and claims.save_claim never called
-    and after racks.save_rack returned _ { site.load returned _ }
-}
-
-claim before claims.save_claim inside db.change { racks.save_rack never called }
-claim before site.save_limits inside db.change { racks.save_rack never called }
-
-// No other write can have changed it either, since the transaction had taken its turn by then.
-spec fn has_turn() -> Bool { turns.take_turn returned _ }
-
-claim before claims.save_claim inside db.change {
-  has_turn() and after turns.take_turn returned _ { site.load returned _ and bands.load returned _ }
-}
-
-claim before racks.save_rack inside db.change {
-  has_turn() and after turns.take_turn returned _ {
-    site.load returned _ and bands.load returned _ and racks.load_replaced returned _
-  }
-}
-
-claim before site.save_limits inside db.change {
-  has_turn() and after turns.take_turn returned _ { site.load returned _ }
-}
-
-claim before handovers.save_handover inside db.change {
-  has_turn() and after turns.take_turn returned _ {
-    handovers.load_claim returned _ and bands.load returned _
-  }
-}
+// ## Who may write
 
 // Nothing is written until the same transaction has found that the caller's token still stands.
 claim before Db.write inside db.change { access.hold_token returned _ }
@@ -144,6 +129,8 @@ claim never uses Db.write except [
   racks.save_rack,
   handovers.save_handover,
 ]
+
+// ## Starting up
 
 fn add_routes(edit router: http.Router<Login>) {
   accounts.add_routes(edit router)
