@@ -1,4 +1,14 @@
-// The tables, and the rules that the database itself keeps.
+// The tables, and the rules that the database itself keeps. The steps below are a history, in which
+// a later one may undo an earlier one. These rules are in force once they've all run:
+//
+// - claim_is_in_band: every claim is inside one of its stage's bands.
+// - claims_keep_spacing: no two claims are closer than the spacing.
+// - new_claim_makes_no_hit and new_margin_clears_phantoms: neither a new claim nor a new margin
+//   puts a phantom within the margin of a carrier.
+// - new_claim_is_by_crew and handover_is_to_crew: a claim only goes to one of its stage's
+//   engineers.
+// - claim_is_never_retuned and limits_are_kept: a claim's frequency can't change, and the limits
+//   can't be deleted, since either would get round the rules above.
 import server/db
 import server/db_rules
 import server/idempotency_sql
@@ -6,7 +16,7 @@ import server/idempotency_sql
 pub type Migrations {}
 
 // At startup the server runs any of these that it hasn't run before. To change a table, add a step
-// at the end, and never edit one that has run.
+// at the end, and never edit one that has run. If it adds or drops a rule, mend the list above.
 pub Migrations is db.Schema {
   steps = [
     db.app_id("fa83f918b2825a17"),
@@ -120,8 +130,8 @@ pub Migrations is db.Schema {
     ),
     db_rules.on_update("claim_is_never_retuned", "claim", "new.frequency_khz = old.frequency_khz"),
 
-    // For a new margin, any two pairs may clash. The `when` is again only for speed: the pair with
-    // the lower sum has to be within the margin of the next sum.
+    // This rule is no longer in force. A later step drops it for new_margin_clears_phantoms, since
+    // Postgres could plan its join badly, by an old count of the claims.
     db_rules.on_update(
       "new_margin_makes_no_hit",
       "limits",
@@ -143,7 +153,8 @@ pub Migrations is db.Schema {
         """,
     ),
 
-    // This sets off the rule above, so that it has seen the claims that are older than it.
+    // This sets off the rule above, before it's dropped, so that an upgrade stops if the claims
+    // that are already saved interfere.
     db.step("check_earlier_claims", "update limits set margin_khz = margin_khz"),
 
     // This is only about a new claim, since one stays active when its engineer leaves the stage.
@@ -156,10 +167,10 @@ pub Migrations is db.Schema {
         """,
     ),
 
-    // An older build doesn't show labels, and its own claims have none.
+    // This is ignorable, since a build from before labels neither shows nor saves them.
     db.step("add_claim_label", "alter table claim add column label text").ignorable(),
 
-    // An older build never changes a claim, and takes one that was handed over like any other.
+    // This is ignorable, since a build from before handovers never changes a claim.
     db_rules.on_update(
       "handover_is_to_crew",
       "claim",
@@ -170,8 +181,8 @@ pub Migrations is db.Schema {
         """,
     ).ignorable(),
 
-    // This takes the place of new_margin_makes_no_hit, and refuses the same margins. It only sorts
-    // and counts, so it has no join that Postgres could plan badly by an old count of the claims.
+    // For a new margin, any two pairs may clash. This only sorts and counts, so it has no join that
+    // Postgres could plan badly by an old count of the claims.
     //
     // Of two pairs that clash, one at least has two carriers, `a` and `b`. Some sums are within the
     // margin of theirs, and harmless: `a` plus a carrier that's that near to `b`, and the reverse,
@@ -194,6 +205,8 @@ pub Migrations is db.Schema {
           where sums.has_two and sums.near > sums.harmless)
         """,
     ).ignorable(),
+
+    // The rule above refuses the same margins as this one did.
     db_rules.drop("new_margin_makes_no_hit").ignorable(),
   ]
 }

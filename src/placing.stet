@@ -17,7 +17,7 @@ pub data Noise is Json { low_khz: Khz, high_khz: Khz }
 pub data Unplaced { at: Size, reason: Reason }
 pub type Reason = out_of_band | no_room
 
-// ## The rule, in the ticket's words
+// ## The rule for placing, as NOTES.md gives it
 
 spec fn is_tuning(mic: Mic, khz: Khz) -> Bool {
   mic.low_khz <= khz <= mic.high_khz and (khz - mic.low_khz) % mic.step_khz == 0

@@ -103,7 +103,7 @@ fn plan(edit tx: Tx, viewer: StageViewer, rack: Rack) -> List<Khz> {
       and rest.carriers.size + mics.size <= 500
   }
 
-  claim if succeeds { site.load returned _ }  // The proof in main.stet needs this by itself.
+  claim if succeeds { site.load returned _ }  // By itself, this helps the proof in main.stet.
   claim if succeeds { last placing.place returned placed and result == placed }
 
   claim if placing.place returned _ { succeeds }
