@@ -33,9 +33,6 @@
     its wait for other racks.
 
 ## Other rules that a user would notice
-- The spacing and the margin are the same for the whole site.
-- Two carriers may be exactly the spacing apart. A phantom that's exactly the margin away is a
-  conflict, so a margin of 0 still refuses a direct hit.
 - A phantom's victim is never one of the carriers that make it.
 - Only claims are carriers. The desk knows of no others, such as a TV station.
 - A band includes both of its edges, and only the carrier has to be inside it. Bands may overlap,
@@ -54,18 +51,21 @@
 - A refusal tells an engineer which rule failed, and not whose claims are in the way.
 - A frequency that's in use is blocked by its holder alone.
 - There's no quota per engineer, so one can take all the room on the site.
-- A rack is checked in this order: the caller (403, or 404 for a coordinator's preview of a stage that
-  doesn't exist), the body (400), the ids in `replaces` (404), whether the site would be too full,
-  and then each microphone. An id that's listed twice is malformed, and null is the same as leaving
-  a field out.
+- A rack is checked in this order: the caller (403, or 404 for a coordinator's preview of a stage
+  that doesn't exist), the body (400), the ids in `replaces` (404), whether the site would be too
+  full, and then each microphone. An id that's listed twice is malformed, and null is the same as
+  leaving a field out.
 - Claims, racks, releases, handovers, new limits and withdrawals of bands take turns, in the order
   that they reach the database's queue. So each waits for any rack that's ahead of it, even if it's
   then refused. A request gets 503 or 504 if it hasn't been answered in two minutes.
-- A handover is checked in this order: the caller (403), the body (400), the claim, the stage and the
-  account (404), whether it would change anything (200), the crew (409 `not_on_crew`, which is also
-  what a coordinator's account gets), and then the new stage's bands (409 `out_of_band`). So one that
-  changes nothing gets 200 even if its engineer has left the stage. Its engineer needn't have a token.
+- A handover is checked in this order: the caller (403), the body (400), the claim, the stage and
+  the account (404), whether it would change anything (200), the crew (409 `not_on_crew`, which is
+  also what a coordinator's account gets), and then the new stage's bands (409 `out_of_band`). So
+  one that changes nothing gets 200 even if its engineer has left the stage. Its engineer needn't
+  have a token.
 - Stage names are unique as they're spelled, so "Main" and "main " are two stages. Stages and
   accounts can't be renamed or deleted, and an account's role is fixed.
-- The admin's token can only be changed by its setting. The server doesn't start without one of at
-  least 16 bytes.
+- The admin's token can only be changed by its setting.
+- An upgrade stops the server from starting if the saved claims already interfere, so release those
+  through the earlier build first. While a build that takes no turns runs beside this one, the later
+  of two writes that conflict may get 500 instead of 409.
